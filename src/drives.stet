@@ -1,0 +1,37 @@
+// A drive as someone who browses it meets it: places, and the ways from one to another. Links make
+// this a graph, which may have cycles, and not a tree.
+
+// A position in `Drive.places`.
+pub type PlaceId = Size
+
+// Every route starts in the drive's top folder.
+pub const top: PlaceId = 0
+
+pub type Kind =
+  | folder  // a folder that was listed
+  | file    // a wanted file that can be read. Other files are only names in their folders.
+  | unseen  // something that the survey couldn't look into, so it may lead anywhere
+
+// A name in a folder that leads to a place.
+pub data Way {
+  name: Text,
+  to: PlaceId,
+  is_link: Bool = false,
+  // Nobody browses through a hidden name, but it can still be part of a loop.
+  is_hidden: Bool = false,
+}
+
+pub data Place {
+  kind: Kind,
+  // Where it really is, with no links on the way. That's relative to the top, whose own path is
+  // empty, or absolute for a place outside the drive.
+  path: Text,
+  shown_names: Size = 0,
+  ways: List<Way> = [],
+}
+
+pub data Drive { places: List<Place> }
+
+pub fn join(folder: Str, name: Str) -> Text {
+  if folder.is_empty() { name } else { "{folder}/{name}" }
+}

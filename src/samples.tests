@@ -1,0 +1,103 @@
+// Small drives for the tests, and a slow, plain model of what browsing them costs.
+import ./drives { Drive, Kind, Place, PlaceId, Way, top }
+import ./routes { Prices }
+
+pub const usual = Prices { folder: 10, name: 1 }
+
+pub fn empty_drive() -> Drive { Drive { places: [Place { kind: :folder, path: "" }] } }
+
+pub fn id_of(drive: Drive, path: Str) -> PlaceId {
+  drive.places.find_where(place => place.path == path) else panic("no place is at {path}")
+}
+
+// Adds a place, and any folders above it that are missing.
+pub fn add(edit drive: Drive, path: Str, kind: Kind) -> ignorable PlaceId {
+  if drive.places.find_where(place => place.path == path) is some(known) { return known }
+  (above, last) = path.cut_last('/')
+  parent = if last is none { top } else { add(edit drive, above, :folder) }
+  to: PlaceId = drive.places.size
+  drive.places.push(Place { kind, path })
+  add_way(edit drive, parent, Way { name: last else path, to })
+  to
+}
+
+pub fn add_way(edit drive: Drive, folder: PlaceId, take way: Way) {
+  if not way.is_hidden { drive.places[folder].shown_names += 1 }
+  drive.places[folder].ways.push(way)
+}
+
+pub fn link(edit drive: Drive, folder: Str, target: Str, is_hidden: Bool = false) {
+  way = Way { name: "link", to: id_of(drive, target), is_link: true, is_hidden }
+  add_way(edit drive, id_of(drive, folder), way)
+}
+
+pub fn crowd(edit drive: Drive, folder: Str, names: Size) {
+  id = id_of(drive, folder)
+  drive.places[id].shown_names += names
+}
+
+pub fn drive_of(files: [Str]) -> Drive {
+  var drive = empty_drive()
+  for file in files { add(edit drive, file, :file) }
+  drive
+}
+
+// One step in growing a generated drive. Folders are picked counting back from the newest, so that
+// small numbers give deep drives.
+pub type Growth =
+  | subfolder(u8, names: u8)
+  | deeper(names: u8)
+  | file(u8)
+  | two_files(u8)
+  | link(u8, to: u8, is_hidden: Bool)
+  | locked(u8)
+
+pub fn grown(growths: [Growth]) -> Drive {
+  var drive = empty_drive()
+  for growth in growths {
+    match growth {
+      :subfolder(pick, names) => grow(edit drive, pick, :folder, names)
+      :deeper(names) => grow(edit drive, 0, :folder, names)
+      :file(pick) => grow(edit drive, pick, :file, 0)
+      :two_files(pick) => for _ in 0..2 { grow(edit drive, pick, :file, 0) }
+      :locked(pick) => grow(edit drive, pick, :unseen, 0)
+      :link(pick, to, is_hidden) => {
+        target = copy drive.places[to % drive.places.size].path
+        link(edit drive, picked_folder(drive, pick), target, is_hidden)
+      }
+    }
+  }
+
+  drive
+}
+
+fn picked_folder(drive: Drive, pick: u8) -> Text {
+  folders = drive.places.filter(place => place.kind is :folder).reversed()
+  folders[pick % folders.size].path
+}
+
+fn grow(edit drive: Drive, pick: u8, kind: Kind, names: u8) {
+  path = drives.join(picked_folder(drive, pick), "p{drive.places.size}")
+  id = add(edit drive, path, kind)
+  drive.places[id].shown_names = names
+}
+
+// The least cost of getting to each place, found by trying every way until nothing gets cheaper.
+pub fn model_costs(drive: Drive, prices: Prices) -> List<Int?> {
+  var costs = List<Int?>.filled(drive.places.size, none), is_settled = false
+  costs[0] = 0
+  while not is_settled {
+    is_settled = true
+    for id, place in drive.places {
+      so_far = costs[id] else continue
+      cost = so_far + prices.folder + place.shown_names * prices.name
+      for way in place.ways {
+        if way.is_hidden or (costs[way.to] is some(known) and known <= cost) { continue }
+        costs[way.to] = cost
+        is_settled = false
+      }
+    }
+  }
+
+  costs
+}
