@@ -1,0 +1,33 @@
+test "columns are found by name, and others are ignored" {
+  expect parse("\u{feff}Frequency,owner, File\r\n 40,Ann,\"a, b.ods\"\r\n,,\r\n0,Bo, c\r\n")
+    == [Row { file: "a, b.ods", frequency: 40 }, Row { file: " c", frequency: 0 }]
+}
+
+test "a file's name needn't be UTF-8" {
+  rows = parse(concat(["file,frequency\ncaf", [0xe9], ",1\n"]))
+  expect system.raw_name_bytes(rows[0].file) == concat(["caf", [0xe9]])
+}
+
+test "a frequency is a whole number in range" {
+  expect parse("file,frequency\na,4294967295\n")[0].frequency == 4294967295
+  bad = each("", "-1", "1.5", "daily", "4294967296", "99999999999999999999999")
+  expect parse("file,frequency\na,1\nb,{bad}\n") fails BadList {
+    message: "line 3: a frequency is a whole number from 0 to 4294967295",
+  }
+}
+
+test "a list that isn't well formed is refused" {
+  expect parse("") fails BadList { .. }
+  expect parse("a.ods,3\n") fails BadList { message: "the first line has no column called file" }
+  expect parse("file,frequency\n,3\n") fails BadList { message: "line 2: no file is named" }
+  expect parse("file,frequency\na\n") fails BadList { .. }
+  expect parse("file,frequency\n\"a,3\n") fails BadList { .. }
+}
+
+test "damaged input is read or refused" (position: u8, new_byte: u8?) {
+  var input = copy "file,frequency\r\n\"a,b\",12\nc,3\n".bytes
+  index = position % input.size
+  if new_byte is some(byte) { input[index] = byte } else { input.truncate(index) }
+  rows = parse(input) catch _ { return }
+  expect rows.all(row => not row.file.is_empty())
+}
