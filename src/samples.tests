@@ -1,6 +1,7 @@
 // Small drives for the tests, and a slow, plain model of what browsing them costs.
 import ./drives { Drive, Kind, Place, PlaceId, Way, top }
 import ./routes { Prices }
+import ./surveys { Want }
 
 pub const usual = Prices { folder: 10, name: 1 }
 
@@ -100,4 +101,25 @@ pub fn model_costs(drive: Drive, prices: Prices) -> List<Int?> {
   }
 
   costs
+}
+
+pub fn want(drive: Drive, path: Str, frequency: u32) -> Want {
+  Want { name: path, place: id_of(drive, path), frequency }
+}
+
+// Wants every file of a generated drive. Those past the end of `frequencies` are needed once.
+pub fn wants_in(drive: Drive, frequencies: [u32]) -> List<Want> {
+  var wants = List<Want>()
+  for place in drive.places {
+    if place.kind is :file {
+      wants.push(want(drive, place.path, frequencies.get(wants.size) else 1))
+    }
+  }
+
+  wants
+}
+
+pub fn model_total(drive: Drive, prices: Prices, wants: [Want]) -> i128 {
+  costs = model_costs(drive, prices)
+  wants.sum(each => i128(costs[each.place] else panic("a want has a route")) * each.frequency)
 }
