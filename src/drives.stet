@@ -1,5 +1,6 @@
 // A drive as someone who browses it meets it: places, and the ways from one to another. Links make
 // this a graph, which may have cycles, and not a tree.
+import graph { Graph }
 
 // A position in `Drive.places`.
 pub type PlaceId = Size
@@ -31,6 +32,16 @@ pub data Place {
 }
 
 pub data Drive { places: List<Place> }
+
+// The ways that people can see.
+pub fn Drive.browsing_graph(self) -> Graph {
+  Graph.of(
+    @places,
+    (edit edges, place) => for way in place.ways {
+      if not way.is_hidden { edges.add(way.to) }
+    },
+  )
+}
 
 pub fn join(folder: Str, name: Str) -> Text {
   if folder.is_empty() { name } else { "{folder}/{name}" }

@@ -1,0 +1,187 @@
+// Reads a drive from the file system. The kernel resolves every link, and places are told apart by
+// device and inode, so no spelling of a path, hard link or bind mount makes one place look like
+// two.
+import file_details
+import io
+import system { FsError }
+import unix { FileInfo, Metadata }
+import ./drives { Drive, Kind, Place, PlaceId, Way, top }
+import ./surveys { Want }
+import ./wanted { Row }
+
+// If the target isn't missing, the kernel gave up on it, as it does on a circle of links.
+pub data BrokenLink { path: Text, target: Text, is_missing: Bool }
+
+// Something that the survey couldn't look into or price, and why.
+pub data Gap { path: Text, reason: Text }
+
+pub data Scan {
+  root: Text,  // the real, absolute path of the top folder
+  drive: Drive,
+  wants: List<Want> = [],    // in the list's order
+  left_out: List<Gap> = [],  // the rest of the list
+  unseen: List<Gap> = [],
+  broken_links: List<BrokenLink> = [],
+  link_count: Int = 0,
+}
+
+type Identity = (Int, Int)
+type Scanner { found: Scan, shows_hidden: Bool, ids: Map<Identity, PlaceId> = Map() }
+
+// Why a wanted file can't be priced, where the system reports no error.
+type NotAFile {}
+
+// Fails only if the top folder can't be read.
+pub fn scan(folder: Path, rows: [Row], shows_hidden: Bool) -> Scan {
+  root = io.real_path(folder)
+  var scanner = Scanner { found: Scan { root, drive: Drive { places: [] } }, shows_hidden }
+  _ = scanner.place_for(existing(folder), :folder, "")
+
+  // The wanted files come first, so that the listings can recognize them by any of their names.
+  for row in rows { scanner.add_want(row) }
+  scanner.list(top)
+
+  // Listing a folder adds its subfolders to the end of `places`.
+  var next: PlaceId = top + 1
+  while next < scanner.found.drive.places.size {
+    if scanner.found.drive.places[next].kind is :folder {
+      scanner.list(next) catch e { scanner.mark_unseen(next, "{e.reason}") }
+    }
+
+    next += 1
+  }
+
+  scanner.leave_out_unreachable()
+  scanner.found
+}
+
+fn Scanner.add_want(edit self, row: Row) {
+  place = @locate(row.file) catch e {
+    reason = match e {
+      io.Error(failure) => "{failure.reason}"
+      NotAFile(_) => "it isn't a regular file"
+    }
+
+    @found.left_out.push(Gap { path: row.file, reason })
+    return
+  }
+
+  @found.wants.push(Want { name: row.file, place, frequency: row.frequency })
+}
+
+fn Scanner.locate(edit self, file: Str) -> PlaceId {
+  path = @on_disk(file)
+  metadata = existing(path)
+  if metadata.kind is not :file { fail NotAFile {} }
+
+  // Opening it is the one test of readability that takes in modes, ACLs and a file server's rules.
+  _ = file_details.open_regular_file(path)
+  @place_for(metadata, :file, @real_path(path))
+}
+
+fn Scanner.list(edit self, folder: PlaceId) {
+  folder_path = copy @found.drive.places[folder].path
+  on_disk = @on_disk(folder_path)
+  names = io.list_names(on_disk)
+  if FileInfo.check_access(on_disk, :execute) is :failed(reason) { fail io.error(on_disk, reason) }
+
+  for name in names {
+    is_hidden = name.starts_with(".") and not @shows_hidden
+    if not is_hidden { @found.drive.places[folder].shown_names += 1 }
+
+    path = drives.join(folder_path, name)
+    leads = @follow(path) catch e { some((@add_unseen(path, "{e.reason}"), false)) }
+    (to, is_link) = leads else continue
+    @found.drive.places[folder].ways.push(Way { name, to, is_link, is_hidden })
+  }
+}
+
+// Returns the place that a name leads to, and whether the name is a symbolic link. Returns none for
+// a dead end, such as a file that nobody wants.
+fn Scanner.follow(edit self, path: Str) -> (PlaceId, Bool)? {
+  // This is none if the name was removed since the listing.
+  metadata = try file_details.metadata(@on_disk(path), follow: false)
+  match metadata.kind {
+    :folder => (@place_for(metadata, :folder, path), false)
+    :link => (try @follow_link(path), true)
+    else => (try @ids.get(identity(metadata)), false)
+  }
+}
+
+fn Scanner.follow_link(edit self, path: Str) -> PlaceId? {
+  @found.link_count += 1
+  link = @on_disk(path)
+  target = existing(link) catch e {
+    if e.reason is not (:missing | :invalid) { fail e }
+    @found.broken_links.push(BrokenLink {
+      path,
+      target: system.decode_file_name(file_details.link_target(link)),
+      is_missing: e.reason is :missing,
+    })
+
+    return none
+  }
+
+  if @ids.get(identity(target)) is some(known) { return known }
+  if target.kind is not :folder { return none }
+  real_path = @real_path(link)
+  if real_path.starts_with("/") {
+    return @add_unseen(path, "it leads to a folder outside the drive")
+  }
+
+  @place_for(target, :folder, real_path)
+}
+
+// Finds the place that the metadata describes, or adds it with this kind and path.
+fn Scanner.place_for(edit self, metadata: Metadata, kind: Kind, path: Str) -> PlaceId {
+  if @ids.get(identity(metadata)) is some(known) { return known }
+  id: PlaceId = @found.drive.places.size
+  @found.drive.places.push(Place { kind, path })
+  @ids[identity(metadata)] = id
+  id
+}
+
+fn Scanner.add_unseen(edit self, path: Str, reason: Str) -> PlaceId {
+  id: PlaceId = @found.drive.places.size
+  @found.drive.places.push(Place { kind: :unseen, path })
+  @found.unseen.push(Gap { path, reason })
+  id
+}
+
+fn Scanner.mark_unseen(edit self, folder: PlaceId, reason: Str) {
+  @found.drive.places[folder].kind = :unseen
+  @found.unseen.push(Gap { path: @found.drive.places[folder].path, reason })
+}
+
+fn Scanner.leave_out_unreachable(edit self) {
+  is_reached = @found.drive.browsing_graph().reached([top])
+  for want in @found.wants {
+    if is_reached[want.place] { continue }
+    @found.left_out.push(Gap { path: want.name, reason: "no route leads to it from the top" })
+  }
+
+  @found.wants.retain(want => is_reached[want.place])
+}
+
+// The user's list and the drive's links may name any path. The limits allow only reading.
+fn Scanner.on_disk(self, path: Str) -> Path {
+  system.any_path(if path.starts_with("/") { path } else { "{@prefix()}{path}" })
+}
+
+// Spells a path as `Place.path` does.
+fn Scanner.real_path(self, path: Path) -> Text {
+  absolute = io.real_path(path)
+  if absolute == @found.root { "" } else { absolute.trim_prefix(@prefix()) }
+}
+
+// What the real path of everything below the top starts with.
+fn Scanner.prefix(self) -> Text {
+  if @found.root == "/" { "/" } else { "{@found.root}/" }
+}
+
+// The metadata of what a path leads to in the end.
+fn existing(path: Path) -> Metadata {
+  file_details.metadata(path, follow: true) else fail io.error(path, :missing)
+}
+
+fn identity(metadata: Metadata) -> Identity { (metadata.device, metadata.inode) }

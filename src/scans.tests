@@ -1,0 +1,124 @@
+import system { FakeDisk }
+import unix { FileControl }
+import ./samples { usual }
+
+with Fs, Disk, FileInfo, FileControl = FakeDisk.new()
+
+fn make_files(paths: [Str]) {
+  for path in paths { Fs.files[path] = [] }
+}
+
+fn make_link(at: Str, target: Str) {
+  file_details.make_symlink(system.any_path(target), system.any_path(at))
+}
+
+fn scan_for(files: [Str], shows_hidden: Bool = false) -> Scan {
+  scan("d", files.map(file => Row { file, frequency: 1 }), shows_hidden)
+}
+
+// The names to choose on the cheapest route to each wanted file, and its cost.
+fn routes_in(found: Scan) -> List<Text> {
+  surveys.survey(found.drive, usual, found.wants).routes.map(route => {
+    names = route.steps.map(step => copy step.way_in(found.drive).name)
+    "{names.join("/")} {route.cost}"
+  })
+}
+
+fn lines(gaps: [Gap]) -> Text { gaps.map(gap => "{gap.path}: {gap.reason}").join("\n") }
+
+test "every shown name counts, even a broken link" {
+  make_files(["d/a/sheet", "d/a/other", "d/a/.hidden", "d/readme"])
+  make_link("d/a/old", "gone")
+  expect routes_in(scan_for(["a/sheet"])) == ["a/sheet 25"]
+  expect routes_in(scan_for(["a/sheet"], shows_hidden: true)) == ["a/sheet 26"]
+}
+
+test "a link is a route, however its target is spelled" {
+  make_files(["d/a/b/c/sheet"])
+  make_link("outside", "d/a/b/c")
+  make_link("d/quick", each("a/b/c", "/here/d/a/b/c", "../d/a/b/../b/c", "../outside"))
+  expect routes_in(scan_for(["a/b/c/sheet"])) == ["quick/sheet 23"]
+}
+
+test "a hard link is a route, but the file keeps the path that the list gave" {
+  make_files(["d/a/b/sheet"])
+  file_details.make_hard_link("d/a/b/sheet", "d/twin")
+  found = scan_for(["a/b/sheet"])
+  expect routes_in(found) == ["twin 12"]
+  expect found.drive.places[found.wants[0].place].path == "a/b/sheet"
+}
+
+test "the list may spell a file in any way" {
+  make_files(["d/a/sheet"])
+  make_link("d/z", "a")
+  found = scan_for(["a/sheet", "./a//sheet", "/here/d/a/sheet", "z/sheet", "a/../a/sheet"])
+  expect found.wants.size == 5 and found.wants.all(want => want.place == found.wants[0].place)
+}
+
+test "broken links are noticed, and links back up aren't followed for ever" {
+  make_files(["d/a/sheet"])
+  make_link("d/a/home", "..")
+  make_link("d/gone", "a/old")
+  make_link("d/self", "self")
+  make_link("d/through", "a/sheet/x")
+  found = scan_for(["a/sheet"])
+  expect found.link_count == 4 and found.drive.places.size == 3
+  expect found.broken_links == [
+    BrokenLink { path: "gone", target: "a/old", is_missing: true },
+    BrokenLink { path: "self", target: "self", is_missing: false },
+    BrokenLink { path: "through", target: "a/sheet/x", is_missing: true },
+  ]
+}
+
+test "wanted files that can't be priced are left out, with the reason" {
+  make_files(["d/secret", "d/.cache/sheet", "d/a/sheet", "d2/sheet"])
+  file_details.chmod("d/secret", 0o200)
+  found = scan_for(["secret", "gone", "a", ".cache/sheet", "../d2/sheet", "a/sheet"])
+  expect found.wants.map(want => copy want.name) == ["a/sheet"]
+  expect lines(found.left_out) == """
+    secret: access is denied
+    gone: no such file or folder
+    a: it isn't a regular file
+    .cache/sheet: no route leads to it from the top
+    ../d2/sheet: no route leads to it from the top
+    """
+}
+
+test "a folder that can't be listed or entered is no route" {
+  make_files(["d/locked/sheet"])
+  file_details.chmod("d/locked", each(0o000, 0o100, 0o400))
+  found = scan_for(["locked/sheet"])
+  expect found.wants.is_empty() and lines(found.unseen) == "locked: access is denied"
+  expect found.drive.places.any(place => place.path == "locked" and place.kind is :unseen)
+}
+
+test "a link can lead past a folder that can't be listed" {
+  make_files(["d/locked/open/sheet"])
+  make_link("d/past", "locked/open")
+  file_details.chmod("d/locked", 0o100)
+  expect routes_in(scan_for(["locked/open/sheet"])) == ["past/sheet 23"]
+}
+
+test "a link to a folder outside, or to something that can't be examined, may lead anywhere" {
+  make_files(["d/locked/sheet", "d2/rates"])
+  make_link("d/away", "../d2")
+  make_link("d/blind", "locked/sheet")
+  make_link("d/rates", "../d2/rates")
+  file_details.chmod("d/locked", 0)
+  found = scan_for(["rates"])
+  expect routes_in(found) == ["rates 14"] and found.broken_links.is_empty()
+  expect found.drive.places[found.wants[0].place].path == "/here/d2/rates"
+  expect lines(found.unseen) == """
+    away: it leads to a folder outside the drive
+    blind: access is denied
+    locked: access is denied
+    """
+}
+
+test "the top has to be a folder that can be read" {
+  expect scan_for([]) fails io.Error { reason: :missing, .. }
+  make_files(["file", "d/sheet"])
+  expect scan("file", [], false) fails io.Error { reason: :not_folder, .. }
+  file_details.chmod("d", 0)
+  expect scan_for([]) fails io.Error { reason: :denied, .. }
+}
