@@ -1,0 +1,67 @@
+// Words the survey for people. Names come from the drive, so every line is made safe to print.
+import printf
+import ./drives { Drive }
+import ./routes { Prices }
+import ./scans { Gap, Scan }
+import ./surveys { Route, Survey, Want, effort }
+
+pub fn text(scan: Scan, prices: Prices, before: Survey) -> Text {
+  var lines = summary(scan, prices)
+  add_section(edit lines, "Routes", route_lines(scan, before))
+  add_section(edit lines, "Total effort", ["before  {number(before.total)}"])
+  add_section(edit lines, "Wanted files that aren't in the totals", gap_lines(scan.left_out))
+  add_section(edit lines, "Broken links", broken_link_lines(scan))
+  add_section(edit lines, "Not surveyed", gap_lines(scan.unseen))
+  lines.map(line => "{printf.replace_control_chars(line)}\n").join("")
+}
+
+fn summary(scan: Scan, prices: Prices) -> List<Text> {
+  folders = scan.drive.places.count(place => place.kind is :folder)
+  [
+    "Surveyed {counted(folders, "folder")} and {counted(scan.link_count, "link")} in {scan.root}",
+    "Opening a folder costs {prices.folder}, and scanning a name costs {prices.name}.",
+  ]
+}
+
+// A section with nothing in it is left out.
+fn add_section(edit lines: List<Text>, title: Str, body: [Text]) {
+  if body.is_empty() { return }
+  lines.push("")
+  lines.push(title)
+  for line in body { lines.push("  {line}") }
+}
+
+fn route_lines(scan: Scan, before: Survey) -> List<Text> {
+  var lines = List<Text>()
+  for position, want in scan.wants {
+    lines.push("{want.name}, needed {counted(want.frequency, "time")}")
+    add_route(edit lines, "before", scan.drive, want, before.routes[position])
+  }
+
+  lines
+}
+
+fn add_route(edit lines: List<Text>, label: Str, drive: Drive, want: Want, route: Route) {
+  choices = route.steps.map(step => {
+    way = step.way_in(drive)
+    if way.is_link { "[{way.name}]" } else { way.name }
+  })
+
+  counts = "{counted(route.steps.size, "folder")}, {counted(route.names_scanned, "name")}"
+  product = "{number(route.cost)} x {number(want.frequency)}"
+  lines.push("  {label.pad_end(6)}  {choices.join(" > ")}")
+  lines.push("          {counts}: {product} = {number(effort(route.cost, want.frequency))}")
+}
+
+fn broken_link_lines(scan: Scan) -> List<Text> {
+  scan.broken_links.map(link => {
+    fault = if link.is_missing { "is missing" } else { "can't be followed to an end" }
+    "{link.path} -> {link.target}, which {fault}"
+  })
+}
+
+fn gap_lines(gaps: [Gap]) -> List<Text> { gaps.map(gap => "{gap.path}: {gap.reason}") }
+
+fn number(n: i128) -> Text { "{n}".with_commas() }
+
+fn counted(n: Int, noun: Str) -> Text { "{number(n)} {noun}{if n == 1 { "" } else { "s" }}" }
