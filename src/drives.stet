@@ -43,6 +43,14 @@ pub fn Drive.browsing_graph(self) -> Graph {
   )
 }
 
+// Every way, including hidden ones.
+pub fn Drive.whole_graph(self) -> Graph {
+  Graph.of(@places, (edit edges, place) => for way in place.ways { edges.add(way.to) })
+}
+
+// A new link in `folder` that leads to `target`.
+pub data Shortcut { folder: PlaceId, target: PlaceId }
+
 pub fn join(folder: Str, name: Str) -> Text {
   if folder.is_empty() { name } else { "{folder}/{name}" }
 }

@@ -1,5 +1,5 @@
 // Small drives for the tests, and a slow, plain model of what browsing them costs.
-import ./drives { Drive, Kind, Place, PlaceId, Way, top }
+import ./drives { Drive, Kind, Place, PlaceId, Shortcut, Way, top }
 import ./routes { Prices }
 import ./surveys { Want }
 
@@ -122,4 +122,24 @@ pub fn wants_in(drive: Drive, frequencies: [u32]) -> List<Want> {
 pub fn model_total(drive: Drive, prices: Prices, wants: [Want]) -> i128 {
   costs = model_costs(drive, prices)
   wants.sum(each => i128(costs[each.place] else panic("a want has a route")) * each.frequency)
+}
+
+pub fn shortcut(drive: Drive, folder: Str, target: Str) -> Shortcut {
+  Shortcut { folder: id_of(drive, folder), target: id_of(drive, target) }
+}
+
+// Everything that a place leads to by any ways, hidden or not, including itself.
+pub fn model_reach(drive: Drive, start: PlaceId) -> List<PlaceId> {
+  var found: List<PlaceId> = [start], next = 0
+  while next < found.size {
+    for way in drive.places[found[next]].ways { found.push_unique(way.to) }
+    next += 1
+  }
+
+  found
+}
+
+pub fn model_is_safe(drive: Drive, proposed: Shortcut) -> Bool {
+  model_reach(drive, proposed.target)
+    .all(place => place != proposed.folder and drive.places[place].kind is not :unseen)
 }

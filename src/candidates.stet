@@ -1,0 +1,35 @@
+// Which shortcuts may be proposed at all.
+//
+// A shortcut sits in a folder on today's route to its target. People meet it on their way, where
+// one in some unrelated, emptier folder would be cheap only on paper. It also means that a shortcut
+// never makes anything newly reachable, so whether one is safe doesn't depend on which others are
+// chosen.
+import ./drives { Drive, PlaceId, Shortcut }
+import ./routes { Prices }
+import ./surveys { Want }
+
+// Says of each place whether it's a wanted file, or a folder from which one can be browsed to.
+pub fn leads_to_wanted(drive: Drive, wants: [Want]) -> List<Bool> {
+  drive.browsing_graph().reversed().reached(wants.map(want => Int(want.place)))
+}
+
+// Those with the same target are next to each other.
+pub fn allowed(drive: Drive, prices: Prices, wants: [Want]) -> List<Shortcut> {
+  whole = drive.whole_graph()
+  may_lead_anywhere = whole.ancestors(drive.places.map(place => place.kind is :unseen))
+  loops = whole.strongly_connected_components()
+  is_useful = leads_to_wanted(drive, wants)
+  arrivals = routes.explore(drive, prices)
+
+  var shortcuts = List<Shortcut>()
+  for target, _ in arrivals {
+    if may_lead_anywhere[target] or not is_useful[target] { continue }
+    for step in routes.steps_to(arrivals, target) {
+      // The folder leads to the target, so they share a component just if the target leads back.
+      if loops.root_of(step.folder) == loops.root_of(target) { continue }
+      shortcuts.push(Shortcut { folder: step.folder, target })
+    }
+  }
+
+  shortcuts
+}

@@ -1,0 +1,44 @@
+import ./samples { Growth, add, drive_of, grown, link, shortcut, usual, want, wants_in }
+
+fn is_allowed(drive: Drive, folder: Str, target: Str) -> Bool {
+  allowed(drive, usual, [want(drive, "a/b/c/sheet", 1)]).has(shortcut(drive, folder, target))
+}
+
+test "a shortcut skips ahead on the way to a wanted file" {
+  drive = drive_of(["a/b/c/sheet", "other/deep/file"])
+  expect is_allowed(drive, "", "a/b/c") and is_allowed(drive, "a", "a/b/c/sheet")
+  expect not is_allowed(drive, "a/b", "a") and not is_allowed(drive, "a", "a")
+  expect not is_allowed(drive, "other", "a/b/c") and not is_allowed(drive, "", "other/deep")
+}
+
+test "no shortcut goes to a folder that leads back, even by a hidden link in a side folder" {
+  var drive = drive_of(["a/b/c/sheet", "a/b/c/side/file"])
+  link(edit drive, "a/b/c/side", "a", is_hidden: each(false, true))
+  expect not is_allowed(drive, "a", "a/b/c")
+  expect is_allowed(drive, "", "a/b/c") and is_allowed(drive, "a", "a/b/c/sheet")
+}
+
+test "no shortcut goes to a folder that leads to something unseen" {
+  var drive = drive_of(["a/b/c/sheet"])
+  add(edit drive, "a/b/locked", :unseen)
+  expect not is_allowed(drive, "", "a/b") and not is_allowed(drive, "", "a/b/locked")
+  expect is_allowed(drive, "", "a/b/c")
+}
+
+test "exactly the safe shortcuts along today's routes are allowed" (growths: List<Growth>) {
+  drive = grown(growths)
+  wants = wants_in(drive, [])
+  found = allowed(drive, usual, wants)
+  is_useful = leads_to_wanted(drive, wants)
+  arrivals = routes.explore(drive, usual)
+  var expected = List<Shortcut>()
+  for target in 0..drive.places.size {
+    if not is_useful[target] { continue }
+    for step in routes.steps_to(arrivals, target) {
+      proposed = Shortcut { folder: step.folder, target }
+      if samples.model_is_safe(drive, proposed) { expected.push(proposed) }
+    }
+  }
+
+  expect found.size == expected.size and expected.all(proposed => found.has(proposed))
+}
