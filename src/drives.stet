@@ -51,6 +51,13 @@ pub fn Drive.whole_graph(self) -> Graph {
 // A new link in `folder` that leads to `target`.
 pub data Shortcut { folder: PlaceId, target: PlaceId }
 
+// The new name is also the shortcut's clutter, since everyone who opens the folder scans it.
+pub fn Drive.add_shortcut(edit self, shortcut: Shortcut, name: Str) {
+  edit folder = @places[shortcut.folder]
+  folder.shown_names += 1
+  folder.ways.push(Way { name, to: shortcut.target, is_link: true })
+}
+
 pub fn join(folder: Str, name: Str) -> Text {
   if folder.is_empty() { name } else { "{folder}/{name}" }
 }

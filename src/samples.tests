@@ -143,3 +143,30 @@ pub fn model_is_safe(drive: Drive, proposed: Shortcut) -> Bool {
   model_reach(drive, proposed.target)
     .all(place => place != proposed.folder and drive.places[place].kind is not :unseen)
 }
+
+pub fn model_with(drive: Drive, shortcuts: [Shortcut]) -> Drive {
+  var changed = drive
+  for each in shortcuts {
+    add_way(edit changed, each.folder, Way { name: "new", to: each.target })
+  }
+
+  changed
+}
+
+// A generated drive with something to save on. Prices and frequencies are small, so that ties and
+// narrow wins are common.
+pub data Sample {
+  growths: List<Growth>,
+  folder_price: Small,
+  name_price: Small,
+  needs: List<Small>,
+}
+
+pub type Small = u8 where it <= 12
+
+pub fn Sample.parts(self) -> (Drive, Prices, List<Want>) {
+  start: List<Growth> = [:deeper(3), :file(0), :deeper(9), :deeper(0), :two_files(0)]
+  drive = grown(start + @growths.first_items(25))
+  wants = wants_in(drive, @needs.map(need => u32(need)))
+  (drive, Prices { folder: @folder_price, name: @name_price }, wants)
+}

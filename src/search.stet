@@ -1,0 +1,118 @@
+// Chooses shortcuts, one at a time. Each is the one that saves the most, given those before it.
+import ./candidates
+import ./drives { Drive, Place, PlaceId, Shortcut }
+import ./routes { Arrivals, Prices, cost_of }
+import ./surveys { Want }
+
+type Search {
+  // Only the ways that lead to a wanted file, which on a large drive are few.
+  drive: Drive,
+  prices: Prices,
+  frequencies: Map<PlaceId, Int>,
+  allowed: List<Shortcut>,
+}
+
+type Offer { shortcut: Shortcut, saving: i128 }
+
+// A wanted file, and the cost of getting to it from some place.
+type Onward { file: PlaceId, frequency: Int, cost: Int }
+
+// A folder that could hold a shortcut to any of `targets`. None would save more than `bound`.
+type Host { folder: PlaceId, targets: List<PlaceId> = [], bound: i128 = 0 }
+
+pub fn choose(drive: Drive, prices: Prices, wants: [Want], limit: Size) -> List<Shortcut> {
+  search = Search(drive, prices, wants)
+  var chosen = List<Shortcut>()
+  while chosen.size < limit and search.best_after(chosen) is some(offer) {
+    chosen.push(offer.shortcut)
+  }
+
+  chosen
+}
+
+fn Search.new(drive: Drive, prices: Prices, wants: [Want]) -> Search {
+  is_useful = candidates.leads_to_wanted(drive, wants)
+  places = drive.places.map(place => Place {
+    kind: place.kind,
+    path: "",
+    shown_names: place.shown_names,
+    ways: place.ways.filter(way => is_useful[way.to]),
+  })
+
+  var frequencies = Map<PlaceId, Int>()
+  for want in wants { frequencies.get_or_insert(want.place, 0) += want.frequency }
+  allowed = candidates.allowed(drive, prices, wants)
+  Search { drive: Drive { places }, prices, frequencies, allowed }
+}
+
+// Returns the shortcut that lowers the total the most once `chosen` are there, if any lowers it.
+//
+// Finding what a shortcut's clutter costs takes a search of the drive, because people may go round
+// the folder. But that's the same for all of a folder's shortcuts, and it can only lower a saving.
+// So folders are tried in order of what they could save with no clutter, until none could win.
+fn Search.best_after(self, chosen: [Shortcut]) -> Offer? {
+  var drive = @drive
+  for shortcut in chosen { drive.add_shortcut(shortcut, "") }
+  now = routes.explore(drive, @prices)
+  total = @total(now)
+
+  var onward = Map<PlaceId, List<Onward>>(), hosts = Map<PlaceId, Host>()
+  for Shortcut { folder, target } in @allowed {
+    files = onward.get_or_insert_by(target, () => @files_beyond(drive, now, target))
+    bound = gain(files, now, @cost_through(drive, now, folder))
+    if bound == 0 { continue }
+    edit host = hosts.get_or_insert(folder, Host { folder })
+    host.targets.push(target)
+    host.bound = max(host.bound, bound)
+  }
+
+  var best: Offer? = none
+  for host in hosts.values().sorted_by(host => -host.bound) {
+    if host.bound <= (best?.saving else 0) { break }
+    drive.places[host.folder].shown_names += 1
+    cluttered = routes.explore(drive, @prices)
+    drive.places[host.folder].shown_names -= 1
+
+    clutter = @total(cluttered) - total
+    arrival = @cost_through(drive, now, host.folder)
+    for target in host.targets {
+      files = onward.get(target) else panic("every target was explored")
+      saving = gain(files, cluttered, arrival) - clutter
+      if saving > (best?.saving else 0) {
+        best = Offer { shortcut: Shortcut { folder: host.folder, target }, saving }
+      }
+    }
+  }
+
+  best
+}
+
+// The cost of getting to the target of a new shortcut in `folder`.
+fn Search.cost_through(self, drive: Drive, now: Arrivals, folder: PlaceId) -> Int {
+  cost_of(now, folder) + @prices.of_visit(drive.places[folder]) + @prices.name
+}
+
+// The wanted files that a shortcut to `target` could bring closer. It can't help with a place
+// that's no nearer to the target than to the top. Clutter doesn't change these costs, since an
+// allowed target never leads back to the shortcut's folder.
+fn Search.files_beyond(self, drive: Drive, now: Arrivals, target: PlaceId) -> List<Onward> {
+  arrivals = routes.explore_from(drive, @prices, target, (at, cost) => cost < cost_of(now, at))
+  arrivals.filter_map((file, arrival) => Onward {
+    file,
+    frequency: try @frequencies.get(file),
+    cost: arrival.cost,
+  })
+}
+
+// What people gain over `otherwise` if they can get to the files' starting place for `arrival`.
+fn gain(files: [Onward], otherwise: Arrivals, arrival: Int) -> i128 {
+  files.sum(
+    each => i128(max(cost_of(otherwise, each.file) - arrival - each.cost, 0)) * each.frequency
+  )
+}
+
+fn Search.total(self, arrivals: Arrivals) -> i128 {
+  var total: i128 = 0
+  for file, frequency in @frequencies { total += i128(cost_of(arrivals, file)) * frequency }
+  total
+}

@@ -1,0 +1,55 @@
+import ./samples { Sample, crowd, drive_of, model_total, model_with, shortcut, usual, want }
+
+test "one shortcut to a folder serves all of its files" {
+  drive = drive_of(["a/b/c/d/one", "a/b/c/d/two", "a/b/c/d/three"])
+  wants = ["one", "two", "three"].map(name => want(drive, "a/b/c/d/{name}", 5))
+  expect choose(drive, usual, wants, 1) == [shortcut(drive, "", "a/b/c/d")]
+  expect choose(drive, usual, wants, 0).is_empty()
+}
+
+test "a gain that one shortcut took isn't offered to the next" {
+  var drive = drive_of(["a/b/c/d/daily", "x/y/rare"])
+  crowd(edit drive, "a", 50)
+  wants = [want(drive, "a/b/c/d/daily", 10), want(drive, "x/y/rare", 1)]
+  expect choose(drive, usual, wants, 5)
+    == [shortcut(drive, "", "a/b/c/d/daily"), shortcut(drive, "", "x/y/rare")]
+}
+
+test "clutter keeps a rare file's shortcut out of a busy folder" {
+  drive = drive_of(["busy", "a/b/c/rare"])
+  wants = [want(drive, "busy", 100), want(drive, "a/b/c/rare", 1)]
+  expect choose(drive, usual, wants, 5) == [shortcut(drive, "a", "a/b/c/rare")]
+}
+
+test "a shortcut that only pays for its clutter isn't proposed" {
+  drive = drive_of(["busy", "a/rare"])
+  expect choose(drive, usual, [want(drive, "busy", 10), want(drive, "a/rare", 1)], 5).is_empty()
+  expect choose(drive, usual, [want(drive, "busy", 9), want(drive, "a/rare", 1)], 5).size == 1
+}
+
+test "a file that's listed twice counts twice" {
+  drive = drive_of(["a/b/one", "x/y/two"])
+  wants = [want(drive, "x/y/two", 3), want(drive, "a/b/one", 5), want(drive, "x/y/two", 3)]
+  expect choose(drive, usual, wants, 1) == [shortcut(drive, "", "x/y/two")]
+}
+
+test "each offer is the best that trying every allowed shortcut finds" (sample: Sample) {
+  (drive, prices, wants) = sample.parts()
+  search = Search(drive, prices, wants)
+  var chosen = List<Shortcut>()
+  for _ in 0..4 {
+    total = model_total(model_with(drive, chosen), prices, wants)
+    savings = search.allowed.map(
+      next => total - model_total(model_with(drive, chosen + [next]), prices, wants)
+    )
+
+    offer = search.best_after(chosen) else {
+      expect savings.all(saving => saving <= 0)
+      return
+    }
+
+    expect offer.saving > 0 and savings.max() == offer.saving
+    chosen.push(offer.shortcut)
+    expect model_total(model_with(drive, chosen), prices, wants) == total - offer.saving
+  }
+}
