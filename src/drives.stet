@@ -27,6 +27,7 @@ pub data Place {
   // Where it really is, with no links on the way. That's relative to the top, whose own path is
   // empty, or absolute for a place outside the drive.
   path: Text,
+  names: List<Text> = [],  // all that a folder holds, even those that are hidden or lead nowhere
   shown_names: Size = 0,
   ways: List<Way> = [],
 }
@@ -54,6 +55,7 @@ pub data Shortcut { folder: PlaceId, target: PlaceId }
 // The new name is also the shortcut's clutter, since everyone who opens the folder scans it.
 pub fn Drive.add_shortcut(edit self, shortcut: Shortcut, name: Str) {
   edit folder = @places[shortcut.folder]
+  folder.names.push(name)
   folder.shown_names += 1
   folder.ways.push(Way { name, to: shortcut.target, is_link: true })
 }

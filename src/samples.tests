@@ -24,6 +24,7 @@ pub fn add(edit drive: Drive, path: Str, kind: Kind) -> ignorable PlaceId {
 
 pub fn add_way(edit drive: Drive, folder: PlaceId, take way: Way) {
   if not way.is_hidden { drive.places[folder].shown_names += 1 }
+  drive.places[folder].names.push(way.name)
   drive.places[folder].ways.push(way)
 }
 

@@ -94,6 +94,8 @@ fn Scanner.list(edit self, folder: PlaceId) {
     (to, is_link) = leads else continue
     @found.drive.places[folder].ways.push(Way { name, to, is_link, is_hidden })
   }
+
+  @found.drive.places[folder].names = names
 }
 
 // Returns the place that a name leads to, and whether the name is a symbolic link. Returns none for

@@ -30,6 +30,7 @@ test "every shown name counts, even a broken link" {
   make_files(["d/a/sheet", "d/a/other", "d/a/.hidden", "d/readme"])
   make_link("d/a/old", "gone")
   expect routes_in(scan_for(["a/sheet"])) == ["a/sheet 25"]
+  expect scan_for([]).drive.places[1].names == [".hidden", "old", "other", "sheet"]
   expect routes_in(scan_for(["a/sheet"], shows_hidden: true)) == ["a/sheet 26"]
 }
 

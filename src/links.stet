@@ -1,0 +1,43 @@
+// What a shortcut is called, and what its symbolic link holds.
+import unicode
+import ./drives { Drive, Shortcut }
+
+const max_name_bytes = 255  // Linux's NAME_MAX
+
+// Returns a name that's free in the shortcut's folder, even on a disk that ignores case.
+//
+// It's also in none of `broken_targets`. A broken link that came back to life through the new name
+// would be a way that nobody had checked for loops.
+pub fn name_for(drive: Drive, shortcut: Shortcut, broken_targets: [Text]) -> Text {
+  var taken = Set.of(drive.places[shortcut.folder].names.map(name => unicode.lower(name)))
+  for broken in broken_targets {
+    for name in broken.split('/') { taken.add(unicode.lower(name)) }
+  }
+
+  own_name = drive.places[shortcut.target].path.split('/').last() else panic("a split has a part")
+  var number = 1
+  loop {
+    prefix = if number == 1 { "Shortcut to " } else { "Shortcut {number} to " }
+
+    // A long name loses its start, since its extension decides which program opens it.
+    name = "{prefix}{own_name.last_bytes(max_name_bytes - prefix.size)}"
+    if not taken.has(unicode.lower(name)) { return name }
+    number += 1
+  }
+}
+
+// Returns the link's target. Inside the drive it's relative, so that it works wherever the drive is
+// mounted. Both paths are real ones, so each `..` leads where it seems to.
+pub fn target_for(drive: Drive, shortcut: Shortcut) -> Text {
+  target = drive.places[shortcut.target].path
+  if target.starts_with("/") { return target }
+  from = names_in(drive.places[shortcut.folder].path)
+  to = names_in(target)
+  var shared = 0
+  while shared < min(from.size, to.size) and from[shared] == to[shared] { shared += 1 }
+  (List<Text>.filled(from.size - shared, "..") + to[shared..]).join("/")
+}
+
+fn names_in(path: Str) -> List<Text> {
+  if path.is_empty() { [] } else { path.split('/').map(name => Text(name)) }
+}
