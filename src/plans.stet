@@ -1,0 +1,61 @@
+// Works out what the chosen shortcuts save, by surveying the drive again after each one. None of
+// the search's own figures are used.
+import ./drives { Drive, Shortcut }
+import ./links
+import ./routes { Prices }
+import ./safety
+import ./surveys { Survey, Want, effort, survey }
+
+pub data Proposal {
+  shortcut: Shortcut,
+  name: Text,
+  saving: i128,   // how far it lowers the total, once the proposals before it are there
+  clutter: i128,  // what it adds to the routes that it makes dearer. `saving` allows for this.
+}
+
+pub data Plan {
+  proposals: List<Proposal>,
+  drive: Drive,  // with the shortcuts in it
+  before: Survey,
+  after: Survey,
+}
+
+// Panics if the search chose a shortcut that's unsafe or saves nothing.
+pub fn plan(
+  drive: Drive,
+  prices: Prices,
+  wants: [Want],
+  shortcuts: [Shortcut],
+  broken_targets: [Text],
+) -> Plan {
+  before = survey(drive, prices, wants)
+  var changed = drive, after = before, proposals = List<Proposal>()
+  for shortcut in shortcuts {
+    name = links.name_for(changed, shortcut, broken_targets)
+    changed.add_shortcut(shortcut, name)
+    next = survey(changed, prices, wants)
+    saving = after.total - next.total
+    if saving <= 0 { panic("the search chose a shortcut that saves nothing") }
+    proposals.push(Proposal { shortcut, name, saving, clutter: added_effort(wants, after, next) })
+    after = next
+  }
+
+  // This comes last, because several shortcuts together could make a loop.
+  for proposal in proposals {
+    if not safety.is_safe(changed, proposal.shortcut) {
+      panic("the search chose an unsafe shortcut")
+    }
+  }
+
+  Plan { proposals, drive: changed, before, after }
+}
+
+fn added_effort(wants: [Want], before: Survey, after: Survey) -> i128 {
+  var added: i128 = 0
+  for position, want in wants {
+    rise = after.routes[position].cost - before.routes[position].cost
+    if rise > 0 { added += effort(rise, want.frequency) }
+  }
+
+  added
+}

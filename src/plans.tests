@@ -1,0 +1,35 @@
+import ./samples { Sample, drive_of, model_is_safe, model_total, model_with, shortcut, usual, want }
+import ./search
+
+test "a second shortcut on the same route only claims what's left" {
+  drive = drive_of(["a/b/c/sheet", "near"])
+  wants = [want(drive, "a/b/c/sheet", 10), want(drive, "near", 3)]
+  shortcuts = [shortcut(drive, "", "a/b/c"), shortcut(drive, "", "a/b/c/sheet")]
+  made = plan(drive, usual, wants, shortcuts, [])
+  expect made.before.total == 45 * 10 + 12 * 3 and made.after.total == 14 * 10 + 14 * 3
+  expect made.proposals.map(each => (each.saving, each.clutter)) == [(210 - 3, 3), (100 - 3, 3)]
+}
+
+test "two shortcuts in one folder get different names" {
+  drive = drive_of(["a/b/sheet", "x/y/sheet"])
+  wants = [want(drive, "a/b/sheet", 1), want(drive, "x/y/sheet", 1)]
+  made = plan(drive, usual, wants, search.choose(drive, usual, wants, 2), [])
+  expect made.proposals.map(each => copy each.name) == ["Shortcut to sheet", "Shortcut 2 to sheet"]
+}
+
+test "whatever the search chooses keeps the rules" (sample: Sample, limit: samples.Small) {
+  (drive, prices, wants) = sample.parts()
+  shortcuts = search.choose(drive, prices, wants, limit)
+  made = plan(drive, prices, wants, shortcuts, [])
+  expect made.proposals.size <= limit
+  expect made.before.total == model_total(drive, prices, wants)
+
+  var total = made.before.total
+  for position, proposal in made.proposals {
+    expect proposal.saving > 0 and model_is_safe(model_with(drive, shortcuts), proposal.shortcut)
+    total -= proposal.saving
+    expect total == model_total(model_with(drive, shortcuts[..position + 1]), prices, wants)
+  }
+
+  expect made.after.total == total
+}
