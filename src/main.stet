@@ -2,10 +2,11 @@
 import cli
 import io
 import system
+import ./plans
 import ./report
 import ./routes { Prices }
 import ./scans
-import ./surveys
+import ./search
 import ./wanted
 
 // Prices browsing from the top of DRIVE to each file in WANTED, a CSV file with the columns file
@@ -13,12 +14,13 @@ import ./wanted
 data Options {
   drive: cli.File,
   wanted: cli.FileOrDash,
+  limit: Size = 5,        // the most shortcuts to propose
   folder_cost: u16 = 10,  // the effort of opening a folder
   name_cost: u16 = 1,     // the effort of scanning a name
   hidden: Bool,           // people see the names that start with a dot
 }
 
-Options is cli.Cli { drive as "DRIVE", wanted as "WANTED" }
+Options is cli.Cli { drive as "DRIVE", wanted as "WANTED", limit as "-n --limit" }
 
 data Failure { exit_code: u8, message: Text }
 
@@ -43,7 +45,10 @@ fn run(options: Options) -> u8 {
   }
 
   prices = Prices { folder: options.folder_cost, name: options.name_cost }
-  output = report.text(scan, prices, surveys.survey(scan.drive, prices, scan.wants))
+  shortcuts = search.choose(scan.drive, prices, scan.wants, options.limit)
+  broken_targets = scan.broken_links.map(link => copy link.target)
+  plan = plans.plan(scan.drive, prices, scan.wants, shortcuts, broken_targets)
+  output = report.text(scan, prices, plan)
   io.with_stdout(add => add(output)) catch e {
     fail Failure { exit_code: output_lost, message: "the output is incomplete: {e}" }
   }

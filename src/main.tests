@@ -19,16 +19,28 @@ test "the whole report" with scenarios {
       Surveyed 5 folders and 0 links in /here/d
       Opening a folder costs 10, and scanning a name costs 1.
 
-      Routes
+      Proposed shortcuts
+        1. Shortcut to plan.ods
+           in     the top folder
+           to     Finance/2027/Budget/plan.ods
+           saves  2,079 (2,080 gained, less 1 for clutter)
+
+      Routes, with links in [brackets]
         Finance/2027/Budget/plan.ods, needed 40 times
           before  Finance > 2027 > Budget > plan.ods
                   4 folders, 25 names: 65 x 40 = 2,600
+          after   [Shortcut to plan.ods]
+                  1 folder, 3 names: 13 x 40 = 520
         HR/leave.ods, needed 1 time
           before  HR > leave.ods
                   2 folders, 3 names: 23 x 1 = 23
+          after   HR > leave.ods
+                  2 folders, 4 names: 24 x 1 = 24
 
       Total effort
         before  2,623
+        after     544
+        saved   2,079 (79%)
 
       """
     expect run_command("d wanted.csv") == CommandResult { stdout: expected }
@@ -40,6 +52,15 @@ test "the user sets the prices" with scenarios {
   with_drive(() => {
     result = run_command("d wanted.csv --folder-cost 3 --name-cost 2")
     expect result.stdout.contains("4 folders, 25 names: 62 x 40 = 2,480\n")
+  })
+}
+
+test "with no shortcuts allowed, or nothing wanted, nothing is saved" with scenarios {
+  with_drive(() => {
+    limited = run_command("d wanted.csv -n 0").stdout
+    expect limited.contains("shortcuts\n  none\n") and limited.ends_with("2,623\n  saved       0\n")
+    empty = run_command("d -", input: "file,frequency\n")
+    expect empty.exit_code == 0 and empty.stdout.ends_with("before  0\n  after   0\n  saved   0\n")
   })
 }
 

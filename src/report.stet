@@ -1,17 +1,23 @@
 // Words the survey for people. Names come from the drive, so every line is made safe to print.
 import printf
 import ./drives { Drive }
+import ./plans { Plan }
 import ./routes { Prices }
 import ./scans { Gap, Scan }
-import ./surveys { Route, Survey, Want, effort }
+import ./surveys { Route, Want, effort }
 
-pub fn text(scan: Scan, prices: Prices, before: Survey) -> Text {
+pub fn text(scan: Scan, prices: Prices, plan: Plan) -> Text {
   var lines = summary(scan, prices)
-  add_section(edit lines, "Routes", route_lines(scan, before))
-  add_section(edit lines, "Total effort", ["before  {number(before.total)}"])
+  add_section(edit lines, "Proposed shortcuts", proposal_lines(plan))
+  add_section(edit lines, "Routes, with links in [brackets]", route_lines(scan, plan))
+  add_section(edit lines, "Total effort", total_lines(plan))
   add_section(edit lines, "Wanted files that aren't in the totals", gap_lines(scan.left_out))
   add_section(edit lines, "Broken links", broken_link_lines(scan))
-  add_section(edit lines, "Not surveyed", gap_lines(scan.unseen))
+  add_section(
+    edit lines,
+    "Not surveyed, so no shortcut goes to a folder that leads here",
+    gap_lines(scan.unseen),
+  )
   lines.map(line => "{printf.replace_control_chars(line)}\n").join("")
 }
 
@@ -31,11 +37,39 @@ fn add_section(edit lines: List<Text>, title: Str, body: [Text]) {
   for line in body { lines.push("  {line}") }
 }
 
-fn route_lines(scan: Scan, before: Survey) -> List<Text> {
+fn proposal_lines(plan: Plan) -> List<Text> {
+  if plan.proposals.is_empty() { return ["none"] }
+  var lines = List<Text>()
+  for position, proposal in plan.proposals {
+    folder = plan.drive.places[proposal.shortcut.folder].path
+    gain = number(proposal.saving + proposal.clutter)
+    clutter = number(proposal.clutter)
+    lines.push("{position + 1}. {proposal.name}")
+    lines.push("   in     {if folder.is_empty() { "the top folder" } else { folder }}")
+    lines.push("   to     {plan.drive.places[proposal.shortcut.target].path}")
+    lines.push("   saves  {number(proposal.saving)} ({gain} gained, less {clutter} for clutter)")
+  }
+
+  lines
+}
+
+fn total_lines(plan: Plan) -> List<Text> {
+  saved = plan.before.total - plan.after.total
+  share = if saved > 0 { " ({saved * 100 / plan.before.total}%)" } else { "" }
+  before = number(plan.before.total)
+  [
+    "before  {before}",
+    "after   {number(plan.after.total).pad_start(before.size)}",
+    "saved   {number(saved).pad_start(before.size)}{share}",
+  ]
+}
+
+fn route_lines(scan: Scan, plan: Plan) -> List<Text> {
   var lines = List<Text>()
   for position, want in scan.wants {
     lines.push("{want.name}, needed {counted(want.frequency, "time")}")
-    add_route(edit lines, "before", scan.drive, want, before.routes[position])
+    add_route(edit lines, "before", scan.drive, want, plan.before.routes[position])
+    add_route(edit lines, "after", plan.drive, want, plan.after.routes[position])
   }
 
   lines
