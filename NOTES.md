@@ -20,5 +20,5 @@ SPEC.md is a brief, so these were decided here. The owner may want them otherwis
    less the total after.
 4. A stated total is the sum of the listed routes' costs times their frequencies.
 5. Each listed route can really be followed, and no other route to that file is cheaper.
-6. I get no more shortcuts than I asked for, and none that saves nothing.
+6. I get no more shortcuts than I asked for, and none that I'd be as well off without.
 7. The survey changes nothing on the drive.

@@ -20,7 +20,7 @@ pub data Plan {
   after: Survey,
 }
 
-// Panics if the search chose a shortcut that's unsafe or saves nothing.
+// Panics if the search chose a shortcut that's unsafe.
 pub fn plan(
   drive: Drive,
   prices: Prices,
@@ -35,7 +35,6 @@ pub fn plan(
     changed.add_shortcut(shortcut, name)
     next = survey(changed, prices, wants)
     saving = after.total - next.total
-    if saving <= 0 { panic("the search chose a shortcut that saves nothing") }
     proposals.push(Proposal { shortcut, name, saving, clutter: added_effort(wants, after, next) })
     after = next
   }

@@ -26,7 +26,14 @@ test "whatever the search chooses keeps the rules" (sample: Sample, limit: sampl
 
   var total = made.before.total
   for position, proposal in made.proposals {
-    expect proposal.saving > 0 and model_is_safe(model_with(drive, shortcuts), proposal.shortcut)
+    expect model_is_safe(model_with(drive, shortcuts), proposal.shortcut)
+
+    // It saves something at its turn, unless none of those that are left would.
+    above = model_with(drive, shortcuts[..position])
+    expect proposal.saving > 0
+      or shortcuts[position..].all(
+        next => model_total(model_with(above, [next]), prices, wants) >= total
+      )
     total -= proposal.saving
     expect total == model_total(model_with(drive, shortcuts[..position + 1]), prices, wants)
   }

@@ -48,6 +48,9 @@ fn proposal_lines(plan: Plan) -> List<Text> {
     lines.push("   in     {if folder.is_empty() { "the top folder" } else { folder }}")
     lines.push("   to     {plan.drive.places[proposal.shortcut.target].path}")
     lines.push("   saves  {number(proposal.saving)} ({gain} gained, less {clutter} for clutter)")
+    if proposal.saving <= 0 {
+      lines.push("          It only pays together with those below.")
+    }
   }
 
   lines

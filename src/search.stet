@@ -1,4 +1,5 @@
 // Chooses shortcuts, one at a time. Each is the one that saves the most, given those before it.
+// Then each is reconsidered, since later ones may have taken over its work.
 import ./candidates
 import ./drives { Drive, Place, PlaceId, Shortcut }
 import ./routes { Arrivals, Prices, cost_of }
@@ -23,11 +24,47 @@ type Host { folder: PlaceId, targets: List<PlaceId> = [], bound: i128 = 0 }
 pub fn choose(drive: Drive, prices: Prices, wants: [Want], limit: Size) -> List<Shortcut> {
   search = Search(drive, prices, wants)
   var chosen = List<Shortcut>()
-  while chosen.size < limit and search.best_after(chosen) is some(offer) {
-    chosen.push(offer.shortcut)
+
+  // This ends, since each change lowers the total, or keeps it with fewer shortcuts.
+  loop {
+    while chosen.size < limit and search.best_after(chosen) is some(offer) {
+      chosen.push(offer.shortcut)
+    }
+
+    var is_settled = true
+    for position in reverse 0..chosen.size {
+      chosen = search.reconsider(chosen, position) else continue
+      is_settled = false
+    }
+
+    if is_settled { return search.in_saving_order(chosen) }
+  }
+}
+
+// Returns a better list, if there's one that drops the shortcut at `position` or replaces it.
+fn Search.reconsider(self, chosen: [Shortcut], position: Size) -> List<Shortcut>? {
+  total = @total_with(chosen)
+  var revised = chosen[..position] + chosen[position + 1..]
+  loss = @total_with(revised) - total
+  if @best_after(revised) is some(offer) and offer.saving > loss {
+    revised.push(offer.shortcut)
+    return revised
   }
 
-  chosen
+  if loss <= 0 { revised } else { none }
+}
+
+// The report credits each shortcut with what it saves after those above it. So one that only pays
+// later moves down the list. Rarely, all that are left only pay together, and one has to go first.
+fn Search.in_saving_order(self, take waiting: List<Shortcut>) -> List<Shortcut> {
+  var ordered = List<Shortcut>()
+  while not waiting.is_empty() {
+    total = @total_with(ordered)
+    paying = waiting.find_where(next => @total_with(copy ordered + [next]) < total)
+    ordered.push(waiting.remove(paying else 0))
+  }
+
+  ordered
 }
 
 fn Search.new(drive: Drive, prices: Prices, wants: [Want]) -> Search {
@@ -51,8 +88,7 @@ fn Search.new(drive: Drive, prices: Prices, wants: [Want]) -> Search {
 // the folder. But that's the same for all of a folder's shortcuts, and it can only lower a saving.
 // So folders are tried in order of what they could save with no clutter, until none could win.
 fn Search.best_after(self, chosen: [Shortcut]) -> Offer? {
-  var drive = @drive
-  for shortcut in chosen { drive.add_shortcut(shortcut, "") }
+  var drive = @drive_with(chosen)
   now = routes.explore(drive, @prices)
   total = @total(now)
 
@@ -109,6 +145,16 @@ fn gain(files: [Onward], otherwise: Arrivals, arrival: Int) -> i128 {
   files.sum(
     each => i128(max(cost_of(otherwise, each.file) - arrival - each.cost, 0)) * each.frequency
   )
+}
+
+fn Search.drive_with(self, shortcuts: [Shortcut]) -> Drive {
+  var drive = @drive
+  for shortcut in shortcuts { drive.add_shortcut(shortcut, "") }
+  drive
+}
+
+fn Search.total_with(self, shortcuts: [Shortcut]) -> i128 {
+  @total(routes.explore(@drive_with(shortcuts), @prices))
 }
 
 fn Search.total(self, arrivals: Arrivals) -> i128 {

@@ -33,6 +33,57 @@ test "a file that's listed twice counts twice" {
   expect choose(drive, usual, wants, 1) == [shortcut(drive, "", "x/y/two")]
 }
 
+test "a folder's shortcut gives way to shortcuts to its files" {
+  drive = drive_of(["a/b/c/d/one", "a/b/c/d/two"])
+  wants = [want(drive, "a/b/c/d/one", 5), want(drive, "a/b/c/d/two", 5)]
+  expect choose(drive, usual, wants, 1) == [shortcut(drive, "", "a/b/c/d")]
+  expect choose(drive, usual, wants, each(2, 3, Size(1 << 56)))
+    == [shortcut(drive, "", "a/b/c/d/one"), shortcut(drive, "", "a/b/c/d/two")]
+}
+
+test "reconsidering never does worse than the first choices" (
+  sample: Sample,
+  limit: samples.Small,
+) {
+  (drive, prices, wants) = sample.parts()
+  search = Search(drive, prices, wants)
+  var first = List<Shortcut>()
+  while first.size < limit and search.best_after(first) is some(offer) {
+    first.push(offer.shortcut)
+  }
+
+  expect model_total(model_with(drive, choose(drive, prices, wants, limit)), prices, wants)
+    <= model_total(model_with(drive, first), prices, wants)
+}
+
+test "no chosen shortcut is one that people could do without" (
+  sample: Sample,
+  limit: samples.Small,
+) {
+  expect_none_to_spare(sample, limit)
+}
+
+test "a useless shortcut is dropped even if the rest then need a new order" {
+  growths = List<samples.Growth>.filled(10, :file(0))
+  needs: List<samples.Small> = [8, 3, 5, 4, 8, 7, 8, 10]
+  expect_none_to_spare(Sample { growths, folder_price: 1, name_price: 1, needs }, 9)
+}
+
+test "a useless shortcut is dropped even if the rest only pay together" {
+  growths = List<samples.Growth>.filled(23, :two_files(99))
+  expect_none_to_spare(Sample { growths, folder_price: 1, name_price: 3, needs: [11] }, 4)
+}
+
+fn expect_none_to_spare(sample: Sample, limit: Size) {
+  (drive, prices, wants) = sample.parts()
+  chosen = choose(drive, prices, wants, limit)
+  total = model_total(model_with(drive, chosen), prices, wants)
+  for spared in chosen {
+    expect model_total(model_with(drive, chosen.filter(each => each != spared)), prices, wants)
+      > total
+  }
+}
+
 test "each offer is the best that trying every allowed shortcut finds" (sample: Sample) {
   (drive, prices, wants) = sample.parts()
   search = Search(drive, prices, wants)

@@ -1,0 +1,11 @@
+import ./samples { drive_of, shortcut, usual, want }
+
+test "a shortcut that costs more than it gains at its turn says why it's there" {
+  drive = drive_of(["busy", "a/rare"])
+  wants = [want(drive, "busy", 20), want(drive, "a/rare", 1)]
+  plan = plans.plan(drive, usual, wants, [shortcut(drive, "", "a/rare")], [])
+  expect proposal_lines(plan)[3..] == [
+    "   saves  -10 (10 gained, less 20 for clutter)",
+    "          It only pays together with those below.",
+  ]
+}
