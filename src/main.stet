@@ -6,6 +6,7 @@ import ./plans
 import ./report
 import ./routes { Prices }
 import ./scans
+import ./script
 import ./search
 import ./wanted
 
@@ -18,6 +19,7 @@ data Options {
   folder_cost: u16 = 10,  // the effort of opening a folder
   name_cost: u16 = 1,     // the effort of scanning a name
   hidden: Bool,           // people see the names that start with a dot
+  script: Bool,           // print a shell script that makes the shortcuts, in place of the report
 }
 
 Options is cli.Cli { drive as "DRIVE", wanted as "WANTED", limit as "-n --limit" }
@@ -48,12 +50,19 @@ fn run(options: Options) -> u8 {
   shortcuts = search.choose(scan.drive, prices, scan.wants, options.limit)
   broken_targets = scan.broken_links.map(link => copy link.target)
   plan = plans.plan(scan.drive, prices, scan.wants, shortcuts, broken_targets)
-  output = report.text(scan, prices, plan)
+  output = if options.script {
+    script.bytes(scan.root, plan)
+  } else {
+    report.text(scan, prices, plan).into_bytes()
+  }
+
   io.with_stdout(add => add(output)) catch e {
     fail Failure { exit_code: output_lost, message: "the output is incomplete: {e}" }
   }
 
-  if scan.left_out.is_empty() { 0 } else { some_left_out }
+  if scan.left_out.is_empty() { return 0 }
+  count = scan.left_out.size.with_noun("wanted file", "wanted files")
+  fail Failure { exit_code: some_left_out, message: "{count} couldn't be priced" }
 }
 
 fn main() -> u8 {

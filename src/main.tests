@@ -48,6 +48,19 @@ test "the whole report" with scenarios {
   })
 }
 
+test "the script makes the same shortcuts" with scenarios {
+  with_drive(() => {
+    expected = """
+      #!/bin/sh
+      set -e
+      cd /here/d
+      ln -sT -- Finance/2027/Budget/plan.ods 'Shortcut to plan.ods'
+
+      """
+    expect run_command("d wanted.csv --script") == CommandResult { stdout: expected }
+  })
+}
+
 test "the user sets the prices" with scenarios {
   with_drive(() => {
     result = run_command("d wanted.csv --folder-cost 3 --name-cost 2")
@@ -69,6 +82,7 @@ test "a wanted file that can't be priced is named, and the exit code says so" wi
     result = run_command("d -", input: "file,frequency\nHR/leave.ods,2\nHR/gone.ods,9\n")
     expect result.exit_code == 1 and result.stdout.contains("before  46\n")
     expect result.stdout.ends_with("in the totals\n  HR/gone.ods: no such file or folder\n")
+    expect result.stderr == "shortcuts: 1 wanted file couldn't be priced\n"
   })
 }
 
