@@ -1,0 +1,43 @@
+#!/usr/bin/env python3
+"""Surveys a large drive and a very deep one, and the nine crowded levels that SPEC.md describes."""
+import os
+import random
+import subprocess
+
+
+def survey(top, wanted, *options):
+    rows = "".join(f"{os.path.relpath(path, top)},{frequency}\n" for path, frequency in wanted)
+    command = [os.environ["PROGRAM"], top, "-", *options]
+    return subprocess.check_output(command, input=f"file,frequency\n{rows}", text=True, timeout=120)
+
+
+def touch(path):
+    open(path, "w").close()
+    return path
+
+
+# Each level shows 50 names, so a route costs 9 * 60. The shortcut leaves 2 * 60 + 1.
+folder = "crowded"
+for level in range(9):
+    folder += f"/level {level}"
+    os.makedirs(folder)
+    files = [touch(f"{folder}/sheet {n}") for n in range(50 if level == 8 else 49)]
+report = survey("crowded/level 0", [(path, 20) for path in files], "--limit", "1")
+assert report.endswith("before  540,000\n  after   121,000\n  saved   419,000 (77%)\n"), report
+
+rng = random.Random(1)
+folders = ["large"]
+for n in range(5_000):
+    folders.append(f"{rng.choice(folders)}/folder {n}")
+    os.makedirs(folders[-1])
+files = [touch(f"{rng.choice(folders)}/sheet {n}") for n in range(50_000)]
+for n in range(500):
+    os.symlink(os.path.abspath(rng.choice(folders)), f"{rng.choice(folders)}/link {n}")
+report = survey("large", [(path, rng.randrange(1, 100)) for path in files[:1_000]], "--limit", "20")
+assert report.startswith("Surveyed 5,001 folders and 500 links")
+assert report.count("\n     saves  ") == 20 and report.count("\n    after  ") == 1_000
+
+deep = "deep" + "/d" * 400
+os.makedirs(deep)
+report = survey("deep", [(touch(f"{deep}/sheet"), 1)])
+assert report.endswith("before  4,411\n  after      12\n  saved   4,399 (99%)\n"), report[-100:]
