@@ -28,6 +28,10 @@ pub fn plan(
   shortcuts: [Shortcut],
   broken_targets: [Text],
 ) -> Plan {
+  claim result.proposals.map(proposal => proposal.shortcut) == shortcuts
+  claim every proposal in result.proposals { safety.does_no_harm(result.drive, proposal.shortcut) }
+  claim every shortcut in shortcuts { has_shortcut(result.drive, shortcut) }
+
   before = survey(drive, prices, wants)
   var changed = drive, after = before, proposals = List<Proposal>()
   for shortcut in shortcuts {
@@ -47,6 +51,11 @@ pub fn plan(
   }
 
   Plan { proposals, drive: changed, before, after }
+}
+
+spec fn has_shortcut(drive: Drive, shortcut: Shortcut) -> Bool {
+  shortcut.folder < drive.places.size
+    and any way in drive.places[shortcut.folder].ways { way.to == shortcut.target }
 }
 
 fn added_effort(wants: [Want], before: Survey, after: Survey) -> i128 {

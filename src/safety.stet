@@ -1,23 +1,88 @@
 // The last check that a shortcut makes no loop. It shares nothing with the code that chose it.
 import ./drives { Drive, PlaceId, Shortcut }
 
-// Whether browsing on from the target, by any ways at all, never comes back to the shortcut's
-// folder and never meets something that the survey couldn't read.
+// Each place in the trail has a way, hidden or not, to the next.
+spec fn is_trail(drive: Drive, trail: [Int]) -> Bool {
+  (every place in trail { 0 <= place < drive.places.size }) and every i in 1..trail.size {
+    any way in drive.places[trail[i - 1]].ways { way.to == trail[i] }
+  }
+}
+
+// However far someone browses on from the shortcut's target, they don't come back to its folder,
+// and all that they meet could be read.
+pub spec fn does_no_harm(drive: Drive, shortcut: Shortcut) -> Bool {
+  every trail: [Int] {
+    if trail.size > 0 and trail[0] == shortcut.target and is_trail(drive, trail) {
+      every place in trail {
+        place != shortcut.folder and drive.places[place].kind is not :unseen
+      }
+    }
+  }
+}
+
 pub fn is_safe(drive: Drive, shortcut: Shortcut) -> Bool {
+  claim if result { does_no_harm(drive, shortcut) }
+
   is_beyond = reach(drive, shortcut.target)
   for id, place in drive.places {
     if is_beyond[id] and (id == shortcut.folder or place.kind is :unseen) { return false }
   }
 
+  prove every trail: [Int] {
+    if trail.size > 0 and trail[0] == shortcut.target and is_trail(drive, trail) {
+      every i in 0..trail.size { is_beyond[trail[i]] }
+    }
+  } by {
+    stays_marked(drive, is_beyond, trail, trail.size)
+  }
+
   true
+}
+
+spec fn is_finished(drive: Drive, is_marked: [Bool], place: Int) -> Bool {
+  0 <= place < drive.places.size
+    and every way in drive.places[place].ways { way.to < is_marked.size and is_marked[way.to] }
+}
+
+// No way leads from a marked place to one that isn't.
+spec fn is_closed(drive: Drive, is_marked: [Bool]) -> Bool {
+  is_marked.size == drive.places.size and every place in 0..is_marked.size {
+    if is_marked[place] { is_finished(drive, is_marked, place) }
+  }
+}
+
+proof fn stays_marked(drive: Drive, is_marked: [Bool], trail: [Int], length: Int) {
+  require is_closed(drive, is_marked), is_trail(drive, trail), 0 < length <= trail.size
+  require is_marked[trail[0]]
+  claim every i in 0..length { is_marked[trail[i]] }
+
+  if length > 1 { stays_marked(drive, is_marked, trail, length - 1) }
 }
 
 // Marks `start`, and every place that it leads to.
 fn reach(drive: Drive, start: PlaceId) -> List<Bool> {
+  claim is_closed(drive, result) and start < result.size and result[start]
+
   var is_reached = List.filled(drive.places.size, false), waiting: List<PlaceId> = [start]
   is_reached[start] = true
   while waiting.pop() is some(place) {
-    for way in drive.places[place].ways {
+    invariant is_reached.size == drive.places.size and is_reached[start]
+    invariant every id in 0..is_reached.size {
+      if is_reached[id] { waiting.has(id) or is_finished(drive, is_reached, id) }
+    }
+
+    for position, way in drive.places[place].ways {
+      invariant is_reached.size == drive.places.size and is_reached[start]
+      invariant every id in 0..is_reached.size {
+        if is_reached[id] {
+          id == place or waiting.has(id) or is_finished(drive, is_reached, id)
+        }
+      }
+
+      invariant every done in drive.places[place].ways[..position] {
+        done.to < is_reached.size and is_reached[done.to]
+      }
+
       if is_reached[way.to] { continue }
       is_reached[way.to] = true
       waiting.push(way.to)
