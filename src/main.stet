@@ -66,6 +66,10 @@ fn run(options: Options) -> u8 {
 }
 
 fn main() -> u8 {
+  // The survey changes nothing.
+  claim never uses files except [files.read]
+  claim never uses programs
+
   options = cli.read<Options>("shortcuts") catch e { return cli.report(e) }
   run(options) catch failure {
     io.report(failure.exit_code, "shortcuts: {system.unquoted_line(failure.message)}")

@@ -32,6 +32,13 @@ pub fn plan(
   claim every proposal in result.proposals { safety.does_no_harm(result.drive, proposal.shortcut) }
   claim every shortcut in shortcuts { has_shortcut(result.drive, shortcut) }
 
+  // No gain is counted twice.
+  claim result.proposals.sum(proposal => proposal.saving)
+    == result.before.total - result.after.total
+  claim surveys.adds_up(result.before, wants) and surveys.adds_up(result.after, wants)
+  claim result.before == survey(drive, prices, wants)
+  claim result.after == survey(result.drive, prices, wants)
+
   before = survey(drive, prices, wants)
   var changed = drive, after = before, proposals = List<Proposal>()
   for shortcut in shortcuts {

@@ -22,6 +22,8 @@ type Onward { file: PlaceId, frequency: Int, cost: Int }
 type Host { folder: PlaceId, targets: List<PlaceId> = [], bound: i128 = 0 }
 
 pub fn choose(drive: Drive, prices: Prices, wants: [Want], limit: Size) -> List<Shortcut> {
+  claim result.size <= limit
+
   search = Search(drive, prices, wants)
   var chosen = List<Shortcut>()
 

@@ -11,10 +11,33 @@ pub data Route { steps: List<Step>, names_scanned: Int, cost: Int }
 // `routes` has one for each want, in the same order.
 pub data Survey { routes: List<Route>, total: i128 }
 
+// A route pays for each folder that it opens, and for each name that the folder shows.
+spec fn is_priced_right(drive: Drive, prices: Prices, route: Route) -> Bool {
+  route.names_scanned == route.steps.sum(step => drive.places.get(step.folder)?.shown_names else 0)
+    and route.cost == prices.folder * route.steps.size + prices.name * route.names_scanned
+}
+
+// The total is the sum of the routes' costs times their frequencies.
+pub spec fn adds_up(found: Survey, wants: [Want]) -> Bool {
+  found.routes.size == wants.size and found.total == weighted_sum(found.routes, wants)
+}
+
+spec fn weighted_sum(found: [Route], wants: [Want]) -> Int {
+  route = found.last() else return 0
+  want = wants.last() else return 0
+  weighted_sum(found[..found.size - 1], wants[..wants.size - 1]) + route.cost * want.frequency
+}
+
 pub fn survey(drive: Drive, prices: Prices, wants: [Want]) -> Survey {
+  claim adds_up(result, wants)
+  claim every route in result.routes { is_priced_right(drive, prices, route) }
+
   arrivals = routes.explore(drive, prices)
   var found = List<Route>(), total: i128 = 0
-  for want in wants {
+  for position, want in wants {
+    invariant found.size == position and total == weighted_sum(found, wants[..position])
+    invariant every route in found { is_priced_right(drive, prices, route) }
+
     route = priced(drive, prices, routes.steps_to(arrivals, want.place))
     total += effort(route.cost, want.frequency)
     found.push(route)
