@@ -31,6 +31,7 @@ pub fn plan(
   claim result.proposals.map(proposal => proposal.shortcut) == shortcuts
   claim every proposal in result.proposals { safety.does_no_harm(result.drive, proposal.shortcut) }
   claim every shortcut in shortcuts { has_shortcut(result.drive, shortcut) }
+  claim keeps_all_of(result.drive, drive)
 
   // No gain is counted twice.
   claim result.proposals.sum(proposal => proposal.saving)
@@ -58,6 +59,14 @@ pub fn plan(
   }
 
   Plan { proposals, drive: changed, before, after }
+}
+
+// The drive that's checked for loops has lost nothing that the scan found.
+spec fn keeps_all_of(changed: Drive, drive: Drive) -> Bool {
+  changed.places.size == drive.places.size and every id, place in drive.places {
+    changed.places[id].kind == place.kind
+      and every way in place.ways { changed.places[id].ways.has(way) }
+  }
 }
 
 spec fn has_shortcut(drive: Drive, shortcut: Shortcut) -> Bool {

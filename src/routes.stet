@@ -19,6 +19,28 @@ pub data Arrival { cost: Int, last_step: Step? = none }
 
 pub type Arrivals = Map<PlaceId, Arrival>
 
+spec fn leads_to(drive: Drive, step: Step, place: Int) -> Bool {
+  drive.places.get(step.folder) is some(folder)
+    and folder.ways.get(step.way) is some(way)
+    and way.to == place
+    and not way.is_hidden
+}
+
+// Someone who starts at the top and chooses these names, all of which they can see, gets to
+// `place`.
+pub spec fn can_follow(drive: Drive, steps: [Step], place: Int) -> Bool {
+  if steps.is_empty() { return place == top }
+  steps[0].folder == top
+    and leads_to(drive, steps[steps.size - 1], place)
+    and every i in 1..steps.size { leads_to(drive, steps[i - 1], steps[i].folder) }
+}
+
+pub spec fn are_real(drive: Drive, start: Int, arrivals: Arrivals) -> Bool {
+  every place, arrival in arrivals {
+    if arrival.last_step is some(step) { leads_to(drive, step, place) } else { place == start }
+  }
+}
+
 // Finds the cheapest arrival at each place that can be browsed to from `start`, by Dijkstra's
 // method. It drops any arrival whose place and cost `is_useful` refuses, and takes time in
 // proportion to the places that it keeps.
@@ -28,6 +50,8 @@ pub fn explore_from(
   start: PlaceId,
   is_useful: fn(PlaceId, Int) -> Bool,
 ) -> Arrivals {
+  claim are_real(drive, start, result)
+
   var arrivals = Arrivals(), waiting = Heap<(Int, PlaceId)>()
   arrivals[start] = Arrival { cost: 0 }
   waiting.push((0, start), (a, b) => a < b)
@@ -46,6 +70,8 @@ pub fn explore_from(
 }
 
 pub fn explore(drive: Drive, prices: Prices) -> Arrivals {
+  claim are_real(drive, top, result)
+
   explore_from(drive, prices, top, (_, _) => true)
 }
 
@@ -55,8 +81,17 @@ pub fn cost_of(arrivals: Arrivals, place: PlaceId) -> Int {
 
 // The steps of the cheapest route to a place that was reached.
 pub fn steps_to(arrivals: Arrivals, place: PlaceId) -> List<Step> {
+  claim every drive: Drive {
+    if are_real(drive, top, arrivals) { can_follow(drive, result, place) }
+  }
+
   var steps = List<Step>(), at = place
   loop {
+    invariant at == if steps.is_empty() { place } else { steps[steps.size - 1].folder }
+    invariant every i in 0..steps.size {
+      arrivals.get(if i == 0 { place } else { steps[i - 1].folder })?.last_step == steps[i]
+    }
+
     arrival = arrivals.get(at) else panic("the place can be browsed to")
     step = arrival.last_step else break
     steps.push(step)

@@ -31,11 +31,13 @@ spec fn weighted_sum(found: [Route], wants: [Want]) -> Int {
 pub fn survey(drive: Drive, prices: Prices, wants: [Want]) -> Survey {
   claim adds_up(result, wants)
   claim every route in result.routes { is_priced_right(drive, prices, route) }
+  claim every i, want in wants { routes.can_follow(drive, result.routes[i].steps, want.place) }
 
   arrivals = routes.explore(drive, prices)
   var found = List<Route>(), total: i128 = 0
   for position, want in wants {
     invariant found.size == position and total == weighted_sum(found, wants[..position])
+    invariant every i, route in found { routes.can_follow(drive, route.steps, wants[i].place) }
     invariant every route in found { is_priced_right(drive, prices, route) }
 
     route = priced(drive, prices, routes.steps_to(arrivals, want.place))
