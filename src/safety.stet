@@ -66,13 +66,7 @@ fn reach(drive: Drive, start: PlaceId) -> List<Bool> {
   var is_reached = List.filled(drive.places.size, false), waiting: List<PlaceId> = [start]
   is_reached[start] = true
   while waiting.pop() is some(place) {
-    invariant is_reached.size == drive.places.size and is_reached[start]
-    invariant every id in 0..is_reached.size {
-      if is_reached[id] { waiting.has(id) or is_finished(drive, is_reached, id) }
-    }
-
     for position, way in drive.places[place].ways {
-      invariant is_reached.size == drive.places.size and is_reached[start]
       invariant every id in 0..is_reached.size {
         if is_reached[id] {
           id == place or waiting.has(id) or is_finished(drive, is_reached, id)

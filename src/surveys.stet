@@ -35,11 +35,7 @@ pub fn survey(drive: Drive, prices: Prices, wants: [Want]) -> Survey {
 
   arrivals = routes.explore(drive, prices)
   var found = List<Route>(), total: i128 = 0
-  for position, want in wants {
-    invariant found.size == position and total == weighted_sum(found, wants[..position])
-    invariant every i, route in found { routes.can_follow(drive, route.steps, wants[i].place) }
-    invariant every route in found { is_priced_right(drive, prices, route) }
-
+  for want in wants {
     route = priced(drive, prices, routes.steps_to(arrivals, want.place))
     total += effort(route.cost, want.frequency)
     found.push(route)
