@@ -1,5 +1,5 @@
 // These tests run the real main on a simulated machine.
-import server/scenarios { CommandResult, run_command, start_command, write_file }
+import server/scenarios { CommandResult, main_host, run_command, start_command, write_file }
 
 const list = "file,frequency\nFinance/2027/Budget/plan.ods,40\nHR/leave.ods,1\n"
 
@@ -83,6 +83,35 @@ test "a wanted file that can't be priced is named, and the exit code says so" wi
     expect result.exit_code == 1 and result.stdout.contains("before  46\n")
     expect result.stdout.ends_with("in the totals\n  HR/gone.ods: no such file or folder\n")
     expect result.stderr == "shortcuts: 1 wanted file couldn't be priced\n"
+  })
+}
+
+test "no shortcut leads to what can't be read" with scenarios {
+  with_drive(() => {
+    write_file("d/Finance/2027/Budget/actuals.ods", "")
+    write_file("d/Finance/2027/Budget/salaries/ann.ods", "")
+    rows = "{list}Finance/2027/Budget/actuals.ods,40\nFinance/2027/Budget/salaries/ann.ods,1\n"
+    expect run_command("d - -n 1", input: rows).stdout.contains("1. Shortcut to Budget\n")
+
+    main_host().edit_disk(disk => {
+      disk.denied = ["d/Finance/2027/Budget/plan.ods", "d/Finance/2027/Budget/salaries"]
+    })
+
+    result = run_command("d - -n 1", input: rows)
+    expect result.exit_code == 1 and result.stdout.contains("1. Shortcut to actuals.ods\n")
+
+    // This disk even refuses to say what kind of thing plan.ods is, so it isn't surveyed either.
+    ending = """
+      Wanted files that aren't in the totals
+        Finance/2027/Budget/plan.ods: access is denied
+        Finance/2027/Budget/salaries/ann.ods: access is denied
+
+      Not surveyed, so no shortcut goes to a folder that leads here
+        Finance/2027/Budget/plan.ods: access is denied
+        Finance/2027/Budget/salaries: access is denied
+
+      """
+    expect result.stdout.ends_with(ending)
   })
 }
 

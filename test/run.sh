@@ -42,6 +42,26 @@ expect_exit 1 "$PROGRAM" alias/ wanted.csv
 expect_text out '3 folders, 9 names: 39 x 40 = 1,560'
 expect_text out "pipe: it isn't a regular file"
 
+# One shortcut to the folder serves all three files best, until it could make a loop.
+mkdir -p traps/a/b/c/d/.cache
+touch traps/a/b/c/d/x traps/a/b/c/d/y 'traps/a/b/c/d/z\..'
+printf '%s\n' file,frequency a/b/c/d/x,1 a/b/c/d/y,1 'a/b/c/d/z\..,1' > traps.csv
+expect_exit 0 "$PROGRAM" traps traps.csv -n 1 --script
+expect_text out "ln -sT -- a/b/c/d 'Shortcut to d'"
+
+ln -s '../../../../Shortcut to d' traps/a/b/c/d/.broken
+expect_exit 0 "$PROGRAM" traps traps.csv -n 1 --script
+expect_text out "ln -sT -- a/b/c/d 'Shortcut 2 to d'"
+
+ln -s "$PWD/traps" traps/a/b/c/d/.cache/back
+expect_exit 0 "$PROGRAM" traps traps.csv -n 1 --script
+expect_text out "ln -sT -- a/b/c/d/x 'Shortcut to x'"
+
+# This way back goes through a folder outside the drive.
+ln -sfT "$PWD" traps/a/b/c/d/.cache/back
+expect_exit 0 "$PROGRAM" traps traps.csv -n 1 --script
+expect_text out "ln -sT -- a/b/c/d/x 'Shortcut to x'"
+
 expect_exit 2 "$PROGRAM" missing wanted.csv
 expect_text err 'no such file or folder'
 
