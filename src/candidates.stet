@@ -10,6 +10,7 @@ import ./surveys { Want }
 
 // Says of each place whether it's a wanted file, or a folder from which one can be browsed to.
 pub fn leads_to_wanted(drive: Drive, wants: [Want]) -> List<Bool> {
+  // allow(slow-guard): it's one pass over the wants, beside a pass over the whole drive.
   drive.browsing_graph().reversed().reached(wants.map(want => Int(want.place)))
 }
 

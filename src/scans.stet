@@ -156,6 +156,7 @@ fn Scanner.mark_unseen(edit self, folder: PlaceId, reason: Str) {
 }
 
 fn Scanner.leave_out_unreachable(edit self) {
+  // allow(slow-guard): the list that it checks has one item.
   is_reached = @found.drive.browsing_graph().reached([top])
   for want in @found.wants {
     if is_reached[want.place] { continue }
