@@ -22,3 +22,24 @@ SPEC.md is a brief, so these were decided here. The owner may want them otherwis
 5. Each listed route can really be followed, and no other route to that file is cheaper.
 6. I get no more shortcuts than I asked for, and none that I'd be as well off without.
 7. The survey changes nothing on the drive.
+
+## Other rules
+- Only symbolic links and hard links count as existing links. A Windows .lnk or a .desktop file is an
+  ordinary file.
+- A hidden name isn't scanned or browsed through, but it's still searched for loops and broken links.
+- A wanted file that's missing, unreadable, not a regular file or without a route is listed with the
+  reason, and isn't in the totals.
+- A file that's listed twice, by any spelling, is reported twice and both frequencies count.
+- The list's headings may be in any case and order, and other columns are ignored. Spaces in a file's
+  cell are part of its name.
+- A frequency is at most 4,294,967,295 and a price at most 65,535, which keeps the sums exact.
+- Folders outside the drive aren't surveyed. A link to a wanted file outside it is still a route.
+- Other disks that are mounted inside the drive are surveyed. Anything whose path is longer than
+  Linux allows (4,095 bytes) is listed as not surveyed.
+- A shortcut is called "Shortcut to NAME". It gets a number if that name is taken in any case, or if
+  a broken link mentions it. Its target is relative, unless it's outside the drive.
+- A folder needn't be writable by whoever runs the survey to be proposed for a shortcut.
+- Rarely, shortcuts only pay together. Then the first is shown with a saving of zero or less, and a
+  line that says so.
+- The report shows control characters, and bytes that aren't UTF-8, as U+FFFD. The script has the
+  exact names. It never replaces anything, and stops at the first link that it can't make.
