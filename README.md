@@ -90,9 +90,9 @@ Proved:
 - The search chooses no more shortcuts than the limit.
 - The program changes no file, and starts no other program.
 
-Checked on every run, by a check that's proved right: with all the shortcuts in place, nobody who
-takes one can browse back to its folder, or on to anything that the scan couldn't look into. If that
-check failed, the program would stop without a report.
+Checked on every run: with all the shortcuts in place, nobody who takes one can browse back to its
+folder, or on to a folder that the scan couldn't look into. The check is proved to let no such plan
+through. If it refused one, the program would stop without a report.
 
 Only tested:
 - That each route is the cheapest, each choice is the best at its turn, and no shortcut could be
