@@ -68,6 +68,38 @@ test "the user sets the prices" with scenarios {
   })
 }
 
+test "names that start with a dot are scanned and browsed through only with --hidden"
+    with scenarios {
+  with_drive(() => {
+    write_file("d/HR/.drafts/pay.ods", "")
+    rows = "file,frequency\nHR/leave.ods,1\nHR/.drafts/pay.ods,1\n"
+    plain = run_command("d - -n 0", input: rows)
+    expect plain.exit_code == 1 and plain.stdout.contains("2 folders, 3 names: 23 x 1 = 23\n")
+    expect plain.stdout.ends_with("HR/.drafts/pay.ods: no route leads to it from the top\n")
+
+    shown = run_command("d - -n 0 --hidden", input: rows)
+    expect shown.exit_code == 0 and shown.stdout.contains("2 folders, 4 names: 24 x 1 = 24\n")
+    expect shown.stdout.contains("before  HR > .drafts > pay.ods\n")
+  })
+}
+
+test "a shortcut below the top is reported and made in its own folder" with scenarios {
+  with_drive(() => {
+    write_file("d/busy.ods", "")
+    rows = "file,frequency\nbusy.ods,100\nFinance/2027/Budget/plan.ods,1\n"
+    proposal = """
+      1. Shortcut to plan.ods
+           in     Finance
+           to     Finance/2027/Budget/plan.ods
+           saves  21 (21 gained, less 0 for clutter)
+
+      """
+    expect run_command("d -", input: rows).stdout.contains(proposal)
+    expect run_command("d - --script", input: rows).stdout
+      .ends_with("ln -sT -- 2027/Budget/plan.ods 'Finance/Shortcut to plan.ods'\n")
+  })
+}
+
 test "with no shortcuts allowed, or nothing wanted, nothing is saved" with scenarios {
   with_drive(() => {
     limited = run_command("d wanted.csv -n 0").stdout

@@ -49,6 +49,40 @@ test "a hard link is a route, but the file keeps the path that the list gave" {
   expect found.drive.places[found.wants[0].place].path == "a/b/sheet"
 }
 
+// Numbers the files as if they were spread over two disks, each of which counts its own inodes.
+type TwoDisks {}
+
+TwoDisks is FileInfo {
+  fn stat(self, at: system.At, follow: Bool) -> FileInfo.stat {
+    match FileInfo.stat(at, follow) {
+      :ok(real) => :ok(Metadata { ..real, device: real.inode % 2, inode: real.inode / 2 })
+      :failed(reason) => :failed(reason)
+    }
+  }
+
+  forward stat_of, id_of, open_parent, read_folder, read_names, read_link_in, disk_space
+  forward get_attribute, read_attributes, check_access, has_writer_in, real_path_of
+  forward take_cause, forget_causes, are_new_files_private
+}
+
+test "places on different disks are different, even with the same inode number" {
+  files = ["a/one", "a/two", "a/three", "b/c/four"]
+  make_files(["d/a/one", "d/a/two", "d/a/three", "d/b/c/four"])
+  with FileInfo = TwoDisks {} {
+    inodes = files.map(file => existing(system.any_path("d/{file}")).inode)
+    expect Set.of(inodes).size < files.size
+    expect routes_in(scan_for(files)) == ["a/one 25", "a/two 25", "a/three 25", "b/c/four 34"]
+  }
+}
+
+test "a link to a file that nobody wants is only a name" {
+  make_files(["d/sheet", "d/other", "d2/other"])
+  make_link("d/link", each("other", "../d2/other"))
+  found = scan_for(["sheet"])
+  expect routes_in(found) == ["sheet 13"] and found.drive.places.size == 2
+  expect found.unseen.is_empty() and found.broken_links.is_empty()
+}
+
 test "the list may spell a file in any way" {
   make_files(["d/a/sheet"])
   make_link("d/z", "a")
@@ -114,6 +148,12 @@ test "a link to a folder outside, or to something that can't be examined, may le
     blind: access is denied
     locked: access is denied
     """
+}
+
+test "the drive may be the whole file system" {
+  make_files(["d/sheet"])
+  found = scan("/", [Row { file: "here/d/sheet", frequency: 1 }], false)
+  expect found.root == "/" and found.drive.places[found.wants[0].place].path == "here/d/sheet"
 }
 
 test "the top has to be a folder that can be read" {

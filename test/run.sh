@@ -62,6 +62,25 @@ ln -sfT "$PWD" traps/a/b/c/d/.cache/back
 expect_exit 0 "$PROGRAM" traps traps.csv -n 1 --script
 expect_text out "ln -sT -- a/b/c/d/x 'Shortcut to x'"
 
+# The shell takes each of these as one plain name, whether it's the drive's or a file's. None has
+# a space, so that quoting for spaces alone isn't enough. `decoy` is where a pattern would lead.
+mkdir decoy
+for name in "it's" '$(>hacked)' '`>hacked`' 'x;>hacked' 'x&y' '$HOME' 'x\y' 'dec*' '~' '-P' 'x
+y'; do
+  mkdir -p "./$name/$name/b"
+  echo found > "./$name/$name/b/$name"
+  printf 'file,frequency\n"%s",1\n' "$name/b/$name" > odd.csv
+  expect_exit 0 "$PROGRAM" "./$name" odd.csv --script
+  mv out odd.sh
+  expect_exit 0 sh odd.sh
+  expect_text "./$name/Shortcut to $name" found
+done
+[ -z "$(ls decoy)" ] && [ ! -e hacked ] || { echo "the script acted outside the drive"; exit 1; }
+
+# A script that was cut short doesn't pass for a whole one.
+expect_exit 3 sh -c '"$PROGRAM" traps traps.csv --script > /dev/full'
+expect_text err 'the output is incomplete'
+
 expect_exit 2 "$PROGRAM" missing wanted.csv
 expect_text err 'no such file or folder'
 
