@@ -1,5 +1,6 @@
 #!/usr/bin/env python3
 """Surveys random real drives, makes the proposed shortcuts, and checks the report against the disk."""
+import collections
 import csv
 import os
 import random
@@ -9,6 +10,10 @@ import subprocess
 PROGRAM = os.environ["PROGRAM"]
 # The last one isn't UTF-8.
 NAMES = ["plan", "-n", "it's", "a b", "$(touch hacked)", "two\nlines", 'a,"b"', "é", "caf\udce9"]
+DEFAULT_PRICES = (10, 1)
+
+# How often the drives had each thing that's worth testing.
+met = collections.Counter()
 
 
 def make_drive(top, rng):
@@ -16,7 +21,8 @@ def make_drive(top, rng):
     os.mkdir(top)
     folders, wanted = [top], []
     for n in range(60):
-        path = f"{rng.choice(folders[-4:])}/{rng.choice(NAMES)} {n}"
+        dot = "." if rng.random() < 0.04 else ""
+        path = f"{rng.choice(folders[-4:])}/{dot}{rng.choice(NAMES)} {n}"
         if rng.random() < 0.4:
             os.mkdir(path)
             folders.append(path)
@@ -24,84 +30,191 @@ def make_drive(top, rng):
             open(path, "w").close()
             if rng.random() < 0.4:
                 wanted.append((path, rng.randrange(30)))
+    files = [path for path, _ in wanted]
+    for n in range(rng.randrange(4) if files else 0):
+        twin = f"{rng.choice(folders)}/{rng.choice(['', '', '.'])}twin {n}"
+        os.link(rng.choice(files), twin)
+        files.append(twin)
+        if rng.random() < 0.3:
+            wanted.append((twin, rng.randrange(30)))
     for n in range(rng.randrange(5)):
         folder = rng.choice(folders)
-        target = rng.choice(folders + [path for path, _ in wanted] + [f"{top}/gone"])
+        target = rng.choice(folders + files + [f"{top}/gone"] * 4)
         spelled = rng.choice([os.path.abspath(target), os.path.relpath(target, folder)])
         os.symlink(spelled, f"{folder}/{rng.choice(['', '.'])}link {n}")
     return wanted
 
 
-def costs_from(start, follows_hidden=False):
-    """Returns the least cost of getting to each real path, at the default prices."""
-    start = os.path.realpath(start)
-    costs, waiting = {start: 0}, [start]
-    while waiting:
-        folder = waiting.pop()
-        if not os.path.isdir(folder):
-            continue
-        names = [name for name in os.listdir(folder) if follows_hidden or name[0] != "."]
-        cost = costs[folder] + 10 + len(names)
-        for name in names:
-            path = os.path.realpath(f"{folder}/{name}")
-            if path not in costs or cost < costs[path]:
-                costs[path] = cost
-                waiting.append(path)
-    return costs
+def identity(path):
+    found = os.stat(path)
+    return found.st_dev, found.st_ino
 
 
-def real_total(top, wanted):
-    costs = costs_from(top)
-    return sum(costs[os.path.realpath(path)] * frequency for path, frequency in wanted)
+def printed(name):
+    return re.sub("[\n\udce9]", "\ufffd", name)
+
+
+class Browser:
+    """Someone who browses the real disk."""
+
+    def __init__(self, prices, sees_hidden):
+        self.folder_price, self.name_price = prices
+        self.sees_hidden = sees_hidden
+
+    def names(self, folder):
+        return [name for name in os.listdir(folder) if self.sees_hidden or name[0] != "."]
+
+    def costs_from(self, start):
+        """Returns the least cost of getting to each file and folder, by its identity."""
+        costs, waiting = {identity(start): 0}, [start]
+        while waiting:
+            folder = os.path.realpath(waiting.pop())
+            if not os.path.isdir(folder):
+                continue
+            names = self.names(folder)
+            cost = costs[identity(folder)] + self.folder_price + self.name_price * len(names)
+            for path in filter(os.path.exists, (f"{folder}/{name}" for name in names)):
+                if cost < costs.get(identity(path), cost + 1):
+                    costs[identity(path)] = cost
+                    waiting.append(path)
+        return costs
+
+    def efforts(self, top, wanted):
+        costs = self.costs_from(top)
+        return [costs[identity(path)] * frequency for path, frequency in wanted]
+
+    def follow(self, top, route):
+        """Returns where a printed route ends, the names that it scans, and its cost."""
+        at, scanned, choices = top, 0, route.split(" > ")
+        for choice in choices:
+            names = self.names(at)
+            [name] = [name for name in names if printed(name) == choice.strip("[]")]
+            at, scanned = f"{at}/{name}", scanned + len(names)
+            assert os.path.islink(at) == choice.startswith("[")
+        return at, scanned, self.folder_price * len(choices) + self.name_price * scanned
 
 
 def contents(top):
-    return {f"{above}/{name}" for above, folders, files in os.walk(top) for name in folders + files}
+    """Returns each path on the drive, with what any change to it would alter."""
+    paths = [f"{above}/{name}" for above, folders, files in os.walk(top) for name in folders + files]
+    return {path: os.lstat(path).st_ctime_ns for path in [top] + paths}
 
 
-def numbers(pattern, report):
-    return [int(found.replace(",", "")) for found in re.findall(pattern, report, re.MULTILINE)]
+def number(text):
+    return int(text.replace(",", ""))
+
+
+def check_routes(report, label, browser, top, wanted):
+    """The routes and the total with this label are right for the drive as it is now."""
+    pattern = rf"^    {label} +(.*)\n +(\S+) folders?, (\S+) names?: (\S+) x (\S+) = (\S+)$"
+    routes = re.findall(pattern, report, re.MULTILINE)
+    assert len(routes) == len(wanted)
+    least, total = browser.costs_from(top), 0
+    for (route, *figures), (path, frequency) in zip(routes, wanted):
+        end, scanned, cost = browser.follow(top, route)
+        assert identity(end) == identity(path) and cost == least[identity(path)]
+        expected = [route.count(" > ") + 1, scanned, cost, frequency, cost * frequency]
+        assert list(map(number, figures)) == expected
+        total += cost * frequency
+        met["routes by a hard link"] += os.path.realpath(end) != os.path.realpath(path)
+        met["routes by a hidden name"] += "/." in end
+    assert list(map(number, re.findall(rf"^  {label} +(\S+)$", report, re.MULTILINE))) == [total]
+
+
+def make_shortcuts(report, script, browser, top, wanted):
+    """Runs the script a link at a time, checks each against its proposal, and returns them."""
+    pattern = r"^  \d+\. (.*)\n +in +(.*)\n +to +(.*)\n +saves +(\S+) \((\S+) gained, less (\S+) for"
+    proposals = re.findall(pattern, report, re.MULTILINE)
+    start, *commands = re.split(rb"^(?=ln )", script, flags=re.MULTILINE)
+    assert len(commands) == len(proposals)
+
+    made = []
+    for (name, folder, target, *figures), command in zip(proposals, commands):
+        paths, efforts = contents(top).keys(), browser.efforts(top, wanted)
+        subprocess.run(["sh"], input=start + command, check=True)
+        [link] = contents(top).keys() - paths
+        made.append(link)
+        inside = "" if folder == "the top folder" else f"{folder}/"
+        assert printed(os.path.relpath(link, top)) == inside + name
+        assert printed(os.path.relpath(os.path.realpath(link), os.path.realpath(top))) == target
+
+        falls = [was - now for was, now in zip(efforts, browser.efforts(top, wanted))]
+        gain, clutter = sum(max(fall, 0) for fall in falls), sum(max(-fall, 0) for fall in falls)
+        assert list(map(number, figures)) == [gain - clutter, gain, clutter]
+        met["shortcuts"] += 1
+        met["shortcuts to a folder"] += os.path.isdir(link)
+        met["shortcuts below the top"] += inside != ""
+    return made
+
+
+def check_shortcut(link, browser, top, wanted):
+    """With all the others in place, it can be read, makes no loop, and can't be spared."""
+    assert os.path.islink(link) and os.access(link, os.R_OK)
+    beyond = Browser(DEFAULT_PRICES, sees_hidden=True).costs_from(link)
+    assert identity(os.path.dirname(link)) not in beyond
+
+    total, target = sum(browser.efforts(top, wanted)), os.readlink(link)
+    os.remove(link)
+    assert sum(browser.efforts(top, wanted)) > total
+    os.symlink(target, link)
 
 
 def check(seed):
-    """Returns how many shortcuts were proposed."""
-    top = f"drive {seed}"
-    wanted = make_drive(top, random.Random(seed))
+    top, rng = f"drive {seed}", random.Random(seed)
+    listed = make_drive(top, rng)
     with open("wanted.csv", "w", encoding="utf-8", errors="surrogateescape", newline="") as file:
-        rows = [(os.path.relpath(path, top), frequency) for path, frequency in wanted]
+        rows = [(os.path.relpath(path, top), frequency) for path, frequency in listed]
         csv.writer(file).writerows([("file", "frequency")] + rows)
 
+    limit, prices = rng.choice([1, 2, 4, 4, 8]), DEFAULT_PRICES
+    command = [PROGRAM, top, "wanted.csv", "--limit", str(limit)]
+    if seed % 3 != 0:
+        prices = rng.choice([0, 1, 3, 25, 65_535]), rng.choice([0, 1, 2, 7, 65_535])
+        command += ["--folder-cost", str(prices[0]), "--name-cost", str(prices[1])]
+    browser = Browser(prices, sees_hidden=seed % 4 == 0)
+    if browser.sees_hidden:
+        command.append("--hidden")
+
+    reachable = browser.costs_from(top)
+    wanted = [(path, frequency) for path, frequency in listed if identity(path) in reachable]
+    left_out = [path for path, _ in listed if identity(path) not in reachable]
+
+    def output(*more):
+        done = subprocess.run(command + list(more), capture_output=True)
+        assert done.returncode == (1 if left_out else 0), done.stderr
+        return done.stdout
+
     untouched = contents(top)
-    command = [PROGRAM, top, "wanted.csv", "--limit", "4"]
-    report = subprocess.check_output(command).decode()
-    script = subprocess.check_output(command + ["--script"])
+    report, script = output().decode(), output("--script")
     assert contents(top) == untouched
 
-    [before] = numbers(r"^  before +([\d,]+)$", report)
-    [after] = numbers(r"^  after +([\d,]+)$", report)
-    savings = numbers(r"^     saves +(-?[\d,]+)", report)
-    costs = numbers(r"names?: ([\d,]+) x", report)
-    assert before == sum(cost * frequency for cost, (_, frequency) in zip(costs[0::2], wanted))
-    assert after == sum(cost * frequency for cost, (_, frequency) in zip(costs[1::2], wanted))
-    assert sum(savings) == before - after
+    def reported(ending):
+        return re.findall(rf"^  (.*){ending}$", report, re.MULTILINE)
 
-    assert before == real_total(top, wanted)
-    subprocess.run(["sh"], input=script, check=True)
-    assert after == real_total(top, wanted)
+    def spelled(paths):
+        return [printed(os.path.relpath(path, top)) for path in paths]
 
-    made = contents(top) - untouched
-    assert len(made) == len(savings) <= 4
+    broken = [path for path in untouched if not os.path.exists(path)]
+    assert sorted(reported(" -> .*, which is missing")) == sorted(spelled(broken))
+    assert reported(": no route leads to it from the top") == spelled(left_out)
+    met["broken links"] += len(broken)
+    met["files left out"] += len(left_out)
+
+    check_routes(report, "before", browser, top, wanted)
+    before = sum(browser.efforts(top, wanted))
+    made = make_shortcuts(report, script, browser, top, wanted)
+    check_routes(report, "after", browser, top, wanted)
+    saved = number(re.search(r"^  saved +(\S+)", report, re.MULTILINE)[1])
+    assert saved == before - sum(browser.efforts(top, wanted))
+    assert len(made) <= limit
     for link in made:
-        assert os.path.islink(link) and os.access(link, os.R_OK)
-        assert os.path.realpath(os.path.dirname(link)) not in costs_from(link, follows_hidden=True)
-    return len(made)
+        check_shortcut(link, browser, top, wanted)
 
 
-proposed = 0
-for seed in range(100):
+for seed in range(200):
     try:
-        proposed += check(seed)
+        check(seed)
     except Exception:
         print(f"seed {seed} failed")
         raise
-assert proposed > 200, proposed
+assert met["shortcuts"] > 400 and min(met.values()) >= 20, met
