@@ -1,4 +1,6 @@
 // Prices browsing, and finds the cheapest route to each place.
+part proofs/routes
+
 import ./drives { Drive, Place, PlaceId, Way, top }
 
 // The effort of opening one folder, and of scanning one name.
@@ -41,6 +43,29 @@ pub spec fn are_real(drive: Drive, start: Int, arrivals: Arrivals) -> Bool {
   }
 }
 
+spec fn visit_cost(drive: Drive, prices: Prices, folder: Int) -> Int {
+  prices.folder + prices.name * (drive.places.get(folder)?.shown_names else 0)
+}
+
+// What someone pays to take these steps.
+pub spec fn cost_along(drive: Drive, prices: Prices, steps: [Step]) -> Int {
+  steps.sum(step => visit_cost(drive, prices, step.folder))
+}
+
+// Each arrival costs enough to pay for its last step, and for getting to that step.
+pub spec fn are_paid_for(drive: Drive, prices: Prices, arrivals: Arrivals) -> Bool {
+  every _, arrival in arrivals {
+    arrival.cost >= 0
+      and if arrival.last_step is some(step) {
+        arrives_within(arrivals, step.folder, arrival.cost - visit_cost(drive, prices, step.folder))
+      }
+  }
+}
+
+pub spec fn arrives_within(arrivals: Arrivals, place: PlaceId, cost: Int) -> Bool {
+  arrivals.get(place) is some(arrival) and arrival.cost <= cost
+}
+
 // Finds the cheapest arrival at each place that can be browsed to from `start`, by Dijkstra's
 // method. It drops any arrival whose place and cost `is_useful` refuses, and takes time in
 // proportion to the places that it keeps.
@@ -50,15 +75,46 @@ pub fn explore_from(
   start: PlaceId,
   is_useful: fn(PlaceId, Int) -> Bool,
 ) -> Arrivals {
-  claim are_real(drive, start, result)
+  claim are_real(drive, start, result) and are_paid_for(drive, prices, result)
+  claim arrives_within(result, start, 0)
+
+  spec keeps_all = every place: PlaceId, cost: Int { is_useful(place, cost) returns true }
+  claim if keeps_all { are_all_explored(drive, prices, result) }
 
   var arrivals = Arrivals(), waiting = Heap<(Int, PlaceId)>()
   arrivals[start] = Arrival { cost: 0 }
   waiting.push((0, start), (a, b) => a < b)
   while waiting.pop((a, b) => a < b) is some((cost, folder)) {
+    invariant are_real(drive, start, arrivals) and are_paid_for(drive, prices, arrivals)
+    invariant arrives_within(arrivals, start, 0)
+    invariant every entry in waiting.items() { arrives_within(arrivals, entry.1, entry.0) }
+    invariant if keeps_all {
+      every place, arrival in arrivals {
+        waiting.items().has((arrival.cost, place))
+          or is_explored(drive, prices, arrivals, place, arrival.cost)
+      }
+    }
+
     if cost > cost_of(arrivals, folder) { continue }
     onward = cost + prices.of_visit(drive.places[folder])
     for position, way in drive.places[folder].ways {
+      invariant are_real(drive, start, arrivals) and are_paid_for(drive, prices, arrivals)
+      invariant arrives_within(arrivals, start, 0) and arrivals.get(folder)?.cost == cost
+      invariant every entry in waiting.items() { arrives_within(arrivals, entry.1, entry.0) }
+      invariant if keeps_all {
+        every place, arrival in arrivals {
+          place == folder
+            or waiting.items().has((arrival.cost, place))
+            or is_explored(drive, prices, arrivals, place, arrival.cost)
+        }
+      }
+
+      invariant if keeps_all {
+        every done in drive.places[folder].ways[..position] {
+          done.is_hidden or arrives_within(arrivals, done.to, onward)
+        }
+      }
+
       if way.is_hidden or not is_useful(way.to, onward) { continue }
       if arrivals.get(way.to) is some(known) and known.cost <= onward { continue }
       arrivals[way.to] = Arrival { cost: onward, last_step: Step { folder, way: position } }
@@ -70,9 +126,23 @@ pub fn explore_from(
 }
 
 pub fn explore(drive: Drive, prices: Prices) -> Arrivals {
-  claim are_real(drive, top, result)
+  claim are_real(drive, top, result) and are_paid_for(drive, prices, result)
+  claim every place: PlaceId, steps: [Step] {
+    if can_follow(drive, steps, place) {
+      arrives_within(result, place, cost_along(drive, prices, steps))
+    }
+  }
 
-  explore_from(drive, prices, top, (_, _) => true)
+  arrivals = explore_from(drive, prices, top, (_, _) => true)
+  prove every place: PlaceId, steps: [Step] {
+    if can_follow(drive, steps, place) {
+      arrives_within(arrivals, place, cost_along(drive, prices, steps))
+    }
+  } by {
+    none_is_cheaper(drive, prices, arrivals, steps, place)
+  }
+
+  arrivals
 }
 
 pub fn cost_of(arrivals: Arrivals, place: PlaceId) -> Int {
@@ -85,8 +155,22 @@ pub fn steps_to(arrivals: Arrivals, place: PlaceId) -> List<Step> {
     if are_real(drive, top, arrivals) { can_follow(drive, result, place) }
   }
 
+  claim arrivals.has(place)
+  claim every drive: Drive, prices: Prices {
+    if are_paid_for(drive, prices, arrivals) {
+      cost_along(drive, prices, result) <= arrivals[place].cost
+    }
+  }
+
   var steps = List<Step>(), at = place
   loop {
+    invariant every drive: Drive, prices: Prices {
+      if are_paid_for(drive, prices, arrivals) and arrivals.get(at) is some(here) {
+        arrivals.get(place) is some(end)
+          and here.cost + cost_along(drive, prices, steps) <= end.cost
+      }
+    }
+
     invariant at == if steps.is_empty() { place } else { steps[steps.size - 1].folder }
     invariant every i in 0..steps.size {
       arrivals.get(if i == 0 { place } else { steps[i - 1].folder })?.last_step == steps[i]

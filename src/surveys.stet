@@ -33,6 +33,16 @@ pub fn survey(drive: Drive, prices: Prices, wants: [Want]) -> Survey {
   claim every route in result.routes { is_priced_right(drive, prices, route) }
   claim every i, want in wants { routes.can_follow(drive, result.routes[i].steps, want.place) }
 
+  // No other route to the file is cheaper, when both are priced in the same way.
+  claim every route in result.routes { route.cost == routes.cost_along(drive, prices, route.steps) }
+  claim every i, want in wants {
+    every other: [Step] {
+      if routes.can_follow(drive, other, want.place) {
+        result.routes[i].cost <= routes.cost_along(drive, prices, other)
+      }
+    }
+  }
+
   arrivals = routes.explore(drive, prices)
   var found = List<Route>(), total: i128 = 0
   for want in wants {
@@ -48,6 +58,8 @@ pub fn survey(drive: Drive, prices: Prices, wants: [Want]) -> Survey {
 pub fn effort(cost: Int, frequency: u32) -> i128 { i128(cost) * frequency }
 
 fn priced(drive: Drive, prices: Prices, take steps: List<Step>) -> Route {
+  claim result.cost == routes.cost_along(drive, prices, result.steps)
+
   names_scanned = steps.sum(step => drive.places[step.folder].shown_names)
   cost = prices.folder * steps.size + prices.name * names_scanned
   Route { steps, names_scanned, cost }
