@@ -52,8 +52,30 @@ pub fn Drive.whole_graph(self) -> Graph {
 // A new link in `folder` that leads to `target`.
 pub data Shortcut { folder: PlaceId, target: PlaceId }
 
+// `after` is `before` with one more name in the shortcut's folder, which is shown, and is a link to
+// its target. All else is the same.
+pub spec fn adds_only(before: Drive, after: Drive, shortcut: Shortcut, name: Text) -> Bool {
+  after.places.size == before.places.size
+    and shortcut.folder < before.places.size
+    and every id, was in before.places {
+      now = after.places[id]
+      if id == shortcut.folder {
+        now.kind == was.kind
+          and now.path == was.path
+          and now.names == was.names + [name]
+          and now.shown_names == was.shown_names + 1
+          and now.ways
+            == was.ways + [Way { name, to: shortcut.target, is_link: true, is_hidden: false }]
+      } else {
+        now == was
+      }
+    }
+}
+
 // The new name is also the shortcut's clutter, since everyone who opens the folder scans it.
 pub fn Drive.add_shortcut(edit self, shortcut: Shortcut, name: Str) {
+  claim adds_only(old self, self, shortcut, name)
+
   edit folder = @places[shortcut.folder]
   folder.names.push(name)
   folder.shown_names += 1

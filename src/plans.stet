@@ -18,6 +18,8 @@ pub data Plan {
   drive: Drive,  // with the shortcuts in it
   before: Survey,
   after: Survey,
+  // For the claims: the drive before each proposal is made, and after the last.
+  stages: ProofOnly<List<Drive>>,
 }
 
 // Panics if the search chose a shortcut that's unsafe.
@@ -33,6 +35,23 @@ pub fn plan(
   claim every shortcut in shortcuts { has_shortcut(result.drive, shortcut) }
   claim keeps_all_of(result.drive, drive)
 
+  // The drive changes by the shortcuts and their clutter, and by nothing else.
+  claim result.stages.size == shortcuts.size + 1
+  claim result.stages[0] == drive and result.stages[shortcuts.size] == result.drive
+  claim every i, proposal in result.proposals {
+    drives.adds_only(result.stages[i], result.stages[i + 1], proposal.shortcut, proposal.name)
+  }
+
+  // Each shortcut is credited with just the difference that it makes, after those above it.
+  claim every i, proposal in result.proposals {
+    is_credited(
+      proposal,
+      wants,
+      survey(result.stages[i], prices, wants),
+      survey(result.stages[i + 1], prices, wants),
+    )
+  }
+
   // No gain is counted twice.
   claim result.proposals.sum(proposal => proposal.saving)
     == result.before.total - result.after.total
@@ -42,13 +61,31 @@ pub fn plan(
 
   before = survey(drive, prices, wants)
   var changed = drive, after = before, proposals = List<Proposal>()
-  for shortcut in shortcuts {
+  spec var stages: List<Drive> = [drive]
+  for done, shortcut in shortcuts {
+    invariant stages.size == done + 1 and proposals.size == done
+    invariant stages[0] == drive and stages[done] == changed
+    invariant after == survey(changed, prices, wants)
+    invariant every i, proposal in proposals {
+      drives.adds_only(stages[i], stages[i + 1], proposal.shortcut, proposal.name)
+    }
+
+    invariant every i, proposal in proposals {
+      is_credited(
+        proposal,
+        wants,
+        survey(stages[i], prices, wants),
+        survey(stages[i + 1], prices, wants),
+      )
+    }
+
     name = links.name_for(changed, shortcut, broken_targets)
     changed.add_shortcut(shortcut, name)
     next = survey(changed, prices, wants)
     saving = after.total - next.total
     proposals.push(Proposal { shortcut, name, saving, clutter: added_effort(wants, after, next) })
     after = next
+    spec stages += [changed]
   }
 
   // This comes last, because several shortcuts together could make a loop.
@@ -58,7 +95,7 @@ pub fn plan(
     }
   }
 
-  Plan { proposals, drive: changed, before, after }
+  Plan { proposals, drive: changed, before, after, stages: proof_only(stages) }
 }
 
 // The drive that's checked for loops has lost nothing that the scan found.
@@ -74,9 +111,25 @@ spec fn has_shortcut(drive: Drive, shortcut: Shortcut) -> Bool {
     and any way in drive.places[shortcut.folder].ways { way.to == shortcut.target }
 }
 
+spec fn is_credited(proposal: Proposal, wants: [Want], before: Survey, after: Survey) -> Bool {
+  proposal.saving == before.total - after.total and proposal.clutter == rises(wants, before, after)
+}
+
+// What the routes that became dearer add to the total.
+spec fn rises(wants: [Want], before: Survey, after: Survey) -> Int {
+  want = wants.last() else return 0
+  was = before.routes.get(wants.size - 1)?.cost else 0
+  now = after.routes.get(wants.size - 1)?.cost else 0
+  rises(wants[..wants.size - 1], before, after) + max(now - was, 0) * want.frequency
+}
+
 fn added_effort(wants: [Want], before: Survey, after: Survey) -> i128 {
+  claim result == rises(wants, before, after)
+
   var added: i128 = 0
   for position, want in wants {
+    invariant added == rises(wants[..position], before, after)
+
     rise = after.routes[position].cost - before.routes[position].cost
     if rise > 0 { added += effort(rise, want.frequency) }
   }
