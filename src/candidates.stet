@@ -5,7 +5,9 @@
 // never makes anything newly reachable, so whether one is safe doesn't depend on which others are
 // chosen.
 import ./drives { Drive, PlaceId, Shortcut }
+import ./ranks
 import ./routes { Prices }
+import ./safety
 import ./surveys { Want }
 
 // Says of each place whether it's a wanted file, or a folder from which one can be browsed to.
@@ -16,21 +18,22 @@ pub fn leads_to_wanted(drive: Drive, wants: [Want]) -> List<Bool> {
 
 // Those with the same target are next to each other.
 pub fn allowed(drive: Drive, prices: Prices, wants: [Want]) -> List<Shortcut> {
-  whole = drive.whole_graph()
-  may_lead_anywhere = whole.ancestors(drive.places.map(place => place.kind is :unseen))
-  loops = whole.strongly_connected_components()
+  claim safety.are_safe_together(drive, result)
+
+  ranking = ranks.ranking(drive)
   is_useful = leads_to_wanted(drive, wants)
   arrivals = routes.explore(drive, prices)
 
   var shortcuts = List<Shortcut>()
   for target, _ in arrivals {
-    if may_lead_anywhere[target] or not is_useful[target] { continue }
+    if not is_useful[target] { continue }
     for step in routes.steps_to(arrivals, target) {
-      // The folder leads to the target, so they share a component just if the target leads back.
-      if loops.root_of(step.folder) == loops.root_of(target) { continue }
-      shortcuts.push(Shortcut { folder: step.folder, target })
+      // The folder leads to the target, so their ranks are the same just if the target leads back.
+      shortcut = Shortcut { folder: step.folder, target }
+      if ranking.permits(shortcut) { shortcuts.push(shortcut) }
     }
   }
 
+  proof ranks.permitted_are_safe(drive, ranking, shortcuts)
   shortcuts
 }

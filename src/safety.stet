@@ -2,7 +2,7 @@
 import ./drives { Drive, PlaceId, Shortcut }
 
 // Each place in the trail has a way, hidden or not, to the next.
-spec fn is_trail(drive: Drive, trail: [Int]) -> Bool {
+pub spec fn is_trail(drive: Drive, trail: [Int]) -> Bool {
   (every place in trail { 0 <= place < drive.places.size }) and every i in 1..trail.size {
     any way in drive.places[trail[i - 1]].ways { way.to == trail[i] }
   }
@@ -16,6 +16,25 @@ pub spec fn does_no_harm(drive: Drive, shortcut: Shortcut) -> Bool {
       every place in trail {
         place != shortcut.folder and drive.places[place].kind is not :unseen
       }
+    }
+  }
+}
+
+// Each way in `changed` is one that `drive` has, or one of the shortcuts.
+pub spec fn has_no_other_ways(changed: Drive, drive: Drive, shortcuts: [Shortcut]) -> Bool {
+  changed.places.size == drive.places.size and every id, place in changed.places {
+    place.kind == drive.places[id].kind and every way in place.ways {
+      drive.places[id].ways.has(way)
+        or any shortcut in shortcuts { shortcut.folder == id and shortcut.target == way.to }
+    }
+  }
+}
+
+// Whichever of the shortcuts are made, and whatever they're called, none does any harm.
+pub spec fn are_safe_together(drive: Drive, shortcuts: [Shortcut]) -> Bool {
+  every changed: Drive {
+    if has_no_other_ways(changed, drive, shortcuts) {
+      every shortcut in shortcuts { does_no_harm(changed, shortcut) }
     }
   }
 }

@@ -1,0 +1,43 @@
+// Why the shortcuts that a ranking permits are safe together.
+part of ranks
+
+spec fn leads_no_higher(drive: Drive, ranks: [Size], id: Int) -> Bool {
+  0 <= id < min(drive.places.size, ranks.size)
+    and every way in drive.places[id].ways { way.to >= ranks.size or ranks[way.to] <= ranks[id] }
+}
+
+pub proof fn permitted_are_safe(drive: Drive, ranking: Ranking, shortcuts: [Shortcut]) {
+  require is_ranked(drive, ranking), every shortcut in shortcuts { ranking.permits(shortcut) }
+  claim safety.are_safe_together(drive, shortcuts)
+
+  prove every changed: Drive {
+    if safety.has_no_other_ways(changed, drive, shortcuts) {
+      every shortcut in shortcuts { safety.does_no_harm(changed, shortcut) }
+    }
+  } by {
+    prove is_ranked(changed, ranking)
+    prove every shortcut in shortcuts { safety.does_no_harm(changed, shortcut) } by {
+      permitted_is_safe(changed, ranking, shortcut)
+    }
+  }
+}
+
+proof fn permitted_is_safe(drive: Drive, ranking: Ranking, shortcut: Shortcut) {
+  require is_ranked(drive, ranking), ranking.permits(shortcut)
+  claim safety.does_no_harm(drive, shortcut)
+
+  prove every trail: [Int] {
+    if trail.size > 0 and safety.is_trail(drive, trail) {
+      every i in 0..trail.size { ranking.ranks[trail[i]] <= ranking.ranks[trail[0]] }
+    }
+  } by {
+    stays_low(drive, ranking.ranks, trail, trail.size)
+  }
+}
+
+proof fn stays_low(drive: Drive, ranks: [Size], trail: [Int], length: Int) {
+  require never_rises(drive, ranks), safety.is_trail(drive, trail), 0 < length <= trail.size
+  claim every i in 0..length { ranks[trail[i]] <= ranks[trail[0]] }
+
+  if length > 1 { stays_low(drive, ranks, trail, length - 1) }
+}
