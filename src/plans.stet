@@ -22,7 +22,6 @@ pub data Plan {
   stages: ProofOnly<List<Drive>>,
 }
 
-// Panics if the search chose a shortcut that's unsafe.
 pub fn plan(
   drive: Drive,
   prices: Prices,
@@ -30,10 +29,14 @@ pub fn plan(
   shortcuts: [Shortcut],
   broken_targets: [Text],
 ) -> Plan {
+  proved require safety.are_safe_together(drive, shortcuts)
   claim result.proposals.map(proposal => proposal.shortcut) == shortcuts
   claim every proposal in result.proposals { safety.does_no_harm(result.drive, proposal.shortcut) }
   claim every shortcut in shortcuts { has_shortcut(result.drive, shortcut) }
   claim keeps_all_of(result.drive, drive)
+
+  // The last check never costs the user their report. It's for a build that skipped the proofs.
+  claim refuse_unsafe never called
 
   // The drive changes by the shortcuts and their clutter, and by nothing else.
   claim result.stages.size == shortcuts.size + 1
@@ -66,6 +69,7 @@ pub fn plan(
     invariant stages.size == done + 1 and proposals.size == done
     invariant stages[0] == drive and stages[done] == changed
     invariant after == survey(changed, prices, wants)
+    invariant safety.has_no_other_ways(changed, drive, shortcuts)
     invariant every i, proposal in proposals {
       drives.adds_only(stages[i], stages[i + 1], proposal.shortcut, proposal.name)
     }
@@ -88,15 +92,17 @@ pub fn plan(
     spec stages += [changed]
   }
 
+  prove every proposal in proposals { safety.does_no_harm(changed, proposal.shortcut) }
+
   // This comes last, because several shortcuts together could make a loop.
   for proposal in proposals {
-    if not safety.is_safe(changed, proposal.shortcut) {
-      panic("the search chose an unsafe shortcut")
-    }
+    if not safety.is_safe(changed, proposal.shortcut) { refuse_unsafe() }
   }
 
   Plan { proposals, drive: changed, before, after, stages: proof_only(stages) }
 }
+
+fn refuse_unsafe() -> never { panic("the search chose an unsafe shortcut") }
 
 // The drive that's checked for loops has lost nothing that the scan found.
 spec fn keeps_all_of(changed: Drive, drive: Drive) -> Bool {

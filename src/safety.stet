@@ -1,5 +1,10 @@
 // The last check that a shortcut makes no loop. It shares nothing with the code that chose it.
+part proofs/safety
+
 import ./drives { Drive, PlaceId, Shortcut }
+
+// Unlike a list in the code, it may be of any length.
+pub spec data Trail { places: List<Int> }
 
 // Each place in the trail has a way, hidden or not, to the next.
 pub spec fn is_trail(drive: Drive, trail: [Int]) -> Bool {
@@ -8,12 +13,16 @@ pub spec fn is_trail(drive: Drive, trail: [Int]) -> Bool {
   }
 }
 
+pub spec fn starts_at(drive: Drive, trail: Trail, start: Int) -> Bool {
+  trail.places.size > 0 and trail.places[0] == start and is_trail(drive, trail.places)
+}
+
 // However far someone browses on from the shortcut's target, they don't come back to its folder,
 // and all that they meet could be read.
 pub spec fn does_no_harm(drive: Drive, shortcut: Shortcut) -> Bool {
-  every trail: [Int] {
-    if trail.size > 0 and trail[0] == shortcut.target and is_trail(drive, trail) {
-      every place in trail {
+  every trail: Trail {
+    if starts_at(drive, trail, shortcut.target) {
+      every place in trail.places {
         place != shortcut.folder and drive.places[place].kind is not :unseen
       }
     }
@@ -40,19 +49,19 @@ pub spec fn are_safe_together(drive: Drive, shortcuts: [Shortcut]) -> Bool {
 }
 
 pub fn is_safe(drive: Drive, shortcut: Shortcut) -> Bool {
-  claim if result { does_no_harm(drive, shortcut) }
+  claim result == does_no_harm(drive, shortcut)
 
   is_beyond = reach(drive, shortcut.target)
   for id, place in drive.places {
     if is_beyond[id] and (id == shortcut.folder or place.kind is :unseen) { return false }
   }
 
-  prove every trail: [Int] {
-    if trail.size > 0 and trail[0] == shortcut.target and is_trail(drive, trail) {
-      every i in 0..trail.size { is_beyond[trail[i]] }
+  prove every trail: Trail {
+    if starts_at(drive, trail, shortcut.target) {
+      every place in trail.places { is_beyond[place] }
     }
   } by {
-    stays_marked(drive, is_beyond, trail, trail.size)
+    stays_marked(drive, is_beyond, trail.places, trail.places.size)
   }
 
   true
@@ -81,15 +90,30 @@ proof fn stays_marked(drive: Drive, is_marked: [Bool], trail: [Int], length: Int
 // Marks `start`, and every place that it leads to.
 fn reach(drive: Drive, start: PlaceId) -> List<Bool> {
   claim is_closed(drive, result) and start < result.size and result[start]
+  claim every id in 0..result.size {
+    if result[id] { leads_on_to(drive, start, id) }
+  }
 
   var is_reached = List.filled(drive.places.size, false), waiting: List<PlaceId> = [start]
   is_reached[start] = true
+  proof ends_where_it_ends(drive, Trail { places: [start] })
   while waiting.pop() is some(place) {
+    invariant every id in waiting { id < is_reached.size and is_reached[id] }
+    invariant every id in 0..is_reached.size {
+      if is_reached[id] { leads_on_to(drive, start, id) }
+    }
+
     for position, way in drive.places[place].ways {
       invariant every id in 0..is_reached.size {
         if is_reached[id] {
           id == place or waiting.has(id) or is_finished(drive, is_reached, id)
         }
+      }
+
+      invariant every id in waiting { id < is_reached.size and is_reached[id] }
+      invariant leads_on_to(drive, start, place)
+      invariant every id in 0..is_reached.size {
+        if is_reached[id] { leads_on_to(drive, start, id) }
       }
 
       invariant every done in drive.places[place].ways[..position] {
@@ -98,6 +122,7 @@ fn reach(drive: Drive, start: PlaceId) -> List<Bool> {
 
       if is_reached[way.to] { continue }
       is_reached[way.to] = true
+      proof goes_one_further(drive, start, place, way.to)
       waiting.push(way.to)
     }
   }

@@ -3,6 +3,7 @@
 import ./candidates
 import ./drives { Drive, Place, PlaceId, Shortcut }
 import ./routes { Arrivals, Prices, cost_of }
+import ./safety
 import ./surveys { Want }
 
 type Search {
@@ -23,18 +24,25 @@ type Host { folder: PlaceId, targets: List<PlaceId> = [], bound: i128 = 0 }
 
 pub fn choose(drive: Drive, prices: Prices, wants: [Want], limit: Size) -> List<Shortcut> {
   claim result.size <= limit
+  claim safety.are_safe_together(drive, result)
 
   search = Search(drive, prices, wants)
   var chosen = List<Shortcut>()
 
   // This ends, since each change lowers the total, or keeps it with fewer shortcuts.
   loop {
+    invariant search.allows(chosen)
+
     while chosen.size < limit and search.best_after(chosen) is some(offer) {
+      invariant search.allows(chosen)
+
       chosen.push(offer.shortcut)
     }
 
     var is_settled = true
     for position in reverse 0..chosen.size {
+      invariant search.allows(chosen)
+
       chosen = search.reconsider(chosen, position) else continue
       is_settled = false
     }
@@ -43,8 +51,18 @@ pub fn choose(drive: Drive, prices: Prices, wants: [Want], limit: Size) -> List<
   }
 }
 
+spec fn Search.allows(self, shortcuts: [Shortcut]) -> Bool {
+  every shortcut in shortcuts { @allowed.has(shortcut) }
+}
+
+spec fn Search.allows_all_of(self, host: Host) -> Bool {
+  every target in host.targets { @allowed.has(Shortcut { folder: host.folder, target }) }
+}
+
 // Returns a better list, if there's one that drops the shortcut at `position` or replaces it.
 fn Search.reconsider(self, chosen: [Shortcut], position: Size) -> List<Shortcut>? {
+  claim if @allows(chosen) and result is some(better) { @allows(better) }
+
   total = @total_with(chosen)
   var revised = chosen[..position] + chosen[position + 1..]
   loss = @total_with(revised) - total
@@ -59,8 +77,12 @@ fn Search.reconsider(self, chosen: [Shortcut], position: Size) -> List<Shortcut>
 // The report credits each shortcut with what it saves after those above it. So one that only pays
 // later moves down the list. Rarely, all that are left only pay together, and one has to go first.
 fn Search.in_saving_order(self, take waiting: List<Shortcut>) -> List<Shortcut> {
+  claim is_permutation(result, old waiting)
+
   var ordered = List<Shortcut>()
   while not waiting.is_empty() {
+    invariant is_permutation(ordered + waiting, old waiting)
+
     total = @total_with(ordered)
     paying = waiting.find_where(next => @total_with(copy ordered + [next]) < total)
     ordered.push(waiting.remove(paying else 0))
@@ -70,6 +92,8 @@ fn Search.in_saving_order(self, take waiting: List<Shortcut>) -> List<Shortcut> 
 }
 
 fn Search.new(drive: Drive, prices: Prices, wants: [Want]) -> Search {
+  claim safety.are_safe_together(drive, result.allowed)
+
   is_useful = candidates.leads_to_wanted(drive, wants)
   places = drive.places.map(place => Place {
     kind: place.kind,
@@ -90,12 +114,16 @@ fn Search.new(drive: Drive, prices: Prices, wants: [Want]) -> Search {
 // the folder. But that's the same for all of a folder's shortcuts, and it can only lower a saving.
 // So folders are tried in order of what they could save with no clutter, until none could win.
 fn Search.best_after(self, chosen: [Shortcut]) -> Offer? {
+  claim if result is some(offer) { @allowed.has(offer.shortcut) }
+
   var drive = @drive_with(chosen)
   now = routes.explore(drive, @prices)
   total = @total(now)
 
   var onward = Map<PlaceId, List<Onward>>(), hosts = Map<PlaceId, Host>()
   for Shortcut { folder, target } in @allowed {
+    invariant every id, host in hosts { host.folder == id and @allows_all_of(host) }
+
     files = onward.get_or_insert_by(target, () => @files_beyond(drive, now, target))
     bound = gain(files, now, @cost_through(drive, now, folder))
     if bound == 0 { continue }

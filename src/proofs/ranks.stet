@@ -26,12 +26,12 @@ proof fn permitted_is_safe(drive: Drive, ranking: Ranking, shortcut: Shortcut) {
   require is_ranked(drive, ranking), ranking.permits(shortcut)
   claim safety.does_no_harm(drive, shortcut)
 
-  prove every trail: [Int] {
-    if trail.size > 0 and safety.is_trail(drive, trail) {
-      every i in 0..trail.size { ranking.ranks[trail[i]] <= ranking.ranks[trail[0]] }
+  prove every trail: safety.Trail {
+    if safety.starts_at(drive, trail, shortcut.target) {
+      every place in trail.places { ranking.ranks[place] <= ranking.ranks[shortcut.target] }
     }
   } by {
-    stays_low(drive, ranking.ranks, trail, trail.size)
+    stays_low(drive, ranking.ranks, trail.places, trail.places.size)
   }
 }
 
