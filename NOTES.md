@@ -37,7 +37,8 @@ SPEC.md is a brief, so these were decided here. The owner may want them otherwis
 - Other disks that are mounted inside the drive are surveyed. Anything whose path is longer than
   Linux allows (4,095 bytes) is listed as not surveyed.
 - A shortcut is called "Shortcut to NAME". It gets a number if that name is taken in any case, or if
-  a broken link mentions it. Its target is relative, unless it's outside the drive.
+  a broken link mentions it, even by way of broken links outside the drive. Its target is relative,
+  unless it's outside the drive.
 - A shortcut to a folder needs every folder below it to be readable, but not every file.
 - A folder needn't be writable by whoever runs the survey to be proposed for a shortcut.
 - Rarely, shortcuts only pay together. Then the first is shown with a saving of zero or less, and a

@@ -48,8 +48,7 @@ fn run(options: Options) -> u8 {
 
   prices = Prices { folder: options.folder_cost, name: options.name_cost }
   shortcuts = search.choose(scan.drive, prices, scan.wants, options.limit)
-  broken_targets = scan.broken_links.map(link => copy link.target)
-  plan = plans.plan(scan.drive, prices, scan.wants, shortcuts, broken_targets)
+  plan = plans.plan(scan.drive, prices, scan.wants, shortcuts, scan.broken_targets)
   output = if options.script {
     script.bytes(scan.root, plan)
   } else {

@@ -22,8 +22,12 @@ pub data Scan {
   left_out: List<Gap> = [],  // the rest of the list
   unseen: List<Gap> = [],
   broken_links: List<BrokenLink> = [],
+  // The targets of those links, and of any broken links outside the drive that they go through.
+  broken_targets: List<Text> = [],
   link_count: Int = 0,
 }
+
+const max_links_in_path = 40  // Linux's MAXSYMLINKS
 
 type Identity = (Int, Int)
 type Scanner { found: Scan, shows_hidden: Bool, ids: Map<Identity, PlaceId> = Map() }
@@ -115,12 +119,10 @@ fn Scanner.follow_link(edit self, path: Str) -> PlaceId? {
   link = @on_disk(path)
   target = existing(link) catch e {
     if e.reason is not (:missing | :invalid) { fail e }
-    @found.broken_links.push(BrokenLink {
-      path,
-      target: system.decode_file_name(file_details.link_target(link)),
-      is_missing: e.reason is :missing,
-    })
-
+    broken = BrokenLink { path, target: target_of(link), is_missing: e.reason is :missing }
+    @found.broken_targets.push(broken.target)
+    @found.broken_links.push(broken)
+    if broken.is_missing { @add_onward_targets(path, broken.target) }
     return none
   }
 
@@ -132,6 +134,32 @@ fn Scanner.follow_link(edit self, path: Str) -> PlaceId? {
   }
 
   @place_for(target, :folder, real_path)
+}
+
+// A link may be broken only because another one is, which the scan won't meet if it's outside the
+// drive. A shortcut with the name that's missing there would bring both back to life.
+fn Scanner.add_onward_targets(edit self, path: Str, first_target: Str) {
+  var link = "{@prefix()}{path}", target = Text(first_target)
+  for _ in 0..max_links_in_path {
+    link = @broken_link_in(link.cut_last('/').0, target) else return
+    target = target_of(@on_disk(link))
+    @found.broken_targets.push(target)
+  }
+}
+
+// Follows a link's target from its folder as far as it goes. If that ends at a broken link, returns
+// its absolute path.
+fn Scanner.broken_link_in(self, folder: Str, target: Str) -> Text? {
+  var path: Text = if target.starts_with("/") { "" } else { folder }
+  for name in target.split('/') {
+    if name.is_empty() { continue }
+    path.add("/{name}")
+    if file_details.metadata(@on_disk(path), follow: true) is not none { continue }
+    metadata = try file_details.metadata(@on_disk(path), follow: false)
+    return if metadata.kind is :link { path } else { none }
+  }
+
+  none
 }
 
 // Finds the place that the metadata describes, or adds it with this kind and path.
@@ -186,5 +214,7 @@ fn Scanner.prefix(self) -> Text {
 fn existing(path: Path) -> Metadata {
   file_details.metadata(path, follow: true) else fail io.error(path, :missing)
 }
+
+fn target_of(link: Path) -> Text { system.decode_file_name(file_details.link_target(link)) }
 
 fn identity(metadata: Metadata) -> Identity { (metadata.device, metadata.inode) }

@@ -105,6 +105,16 @@ test "broken links are noticed, and links back up aren't followed for ever" {
   ]
 }
 
+test "a broken link is followed through the broken links outside the drive" {
+  make_files(["d/a/sheet", "home/ann/notes"])
+  make_link("d/a/back", "../../desk//x")
+  make_link("desk", "home/ann/old/")
+  make_link("home/ann/old", "/here/d/Shortcut to a")
+  found = scan_for([])
+  expect found.broken_links.map(link => copy link.path) == ["a/back"] and found.unseen.is_empty()
+  expect found.broken_targets == ["../../desk//x", "home/ann/old/", "/here/d/Shortcut to a"]
+}
+
 test "wanted files that can't be priced are left out, with the reason" {
   make_files(["d/secret", "d/.cache/sheet", "d/a/sheet", "d2/sheet"])
   file_details.chmod("d/secret", 0o200)

@@ -53,6 +53,12 @@ ln -s '../../../../Shortcut to d' traps/a/b/c/d/.broken
 expect_exit 0 "$PROGRAM" traps traps.csv -n 1 --script
 expect_text out "ln -sT -- a/b/c/d 'Shortcut 2 to d'"
 
+# Only a link outside the drive has the next name. With that name, .relayed would lead to the top.
+ln -s "$PWD/traps/Shortcut 2 to d/../../../.." relay
+ln -s "$PWD/relay" traps/a/b/c/d/.relayed
+expect_exit 0 "$PROGRAM" traps traps.csv -n 1 --script
+expect_text out "ln -sT -- a/b/c/d 'Shortcut 3 to d'"
+
 ln -s "$PWD/traps" traps/a/b/c/d/.cache/back
 expect_exit 0 "$PROGRAM" traps traps.csv -n 1 --script
 expect_text out "ln -sT -- a/b/c/d/x 'Shortcut to x'"
