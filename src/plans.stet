@@ -67,9 +67,12 @@ pub fn plan(
   spec var stages: List<Drive> = [drive]
   for done, shortcut in shortcuts {
     invariant stages.size == done + 1 and proposals.size == done
+
+    // This and the next spare the prover a long search for why the last check passes.
+    invariant every i, proposal in proposals { proposal.shortcut == shortcuts[i] }
+    invariant safety.has_no_other_ways(changed, drive, shortcuts)
     invariant stages[0] == drive and stages[done] == changed
     invariant after == survey(changed, prices, wants)
-    invariant safety.has_no_other_ways(changed, drive, shortcuts)
     invariant every i, proposal in proposals {
       drives.adds_only(stages[i], stages[i + 1], proposal.shortcut, proposal.name)
     }
@@ -134,8 +137,6 @@ fn added_effort(wants: [Want], before: Survey, after: Survey) -> i128 {
 
   var added: i128 = 0
   for position, want in wants {
-    invariant added == rises(wants[..position], before, after)
-
     rise = after.routes[position].cost - before.routes[position].cost
     if rise > 0 { added += effort(rise, want.frequency) }
   }

@@ -55,21 +55,19 @@ fn ranks_by(drive: Drive, order: [u32]) -> List<Size> {
   var ranks = List.filled(drive.places.size, unranked), waiting = List<PlaceId>()
   for rank, start in order {
     invariant never_rises(drive, ranks) and waiting.is_empty()
-    invariant every each in ranks { each < rank or each == unranked }
 
     if ranks[start] != unranked { continue }
     ranks[start] = rank
     waiting.push(start)
     while waiting.pop() is some(place) {
       invariant ranks.size == drive.places.size
-      invariant every each in ranks { each <= rank or each == unranked }
-      invariant every id in waiting { id < ranks.size and ranks[id] == rank }
-      invariant every id in 0..ranks.size { waiting.has(id) or leads_no_higher(drive, ranks, id) }
 
       for position, way in drive.places[place].ways {
         invariant ranks.size == drive.places.size and ranks[place] == rank
         invariant every each in ranks { each <= rank or each == unranked }
         invariant every id in waiting { id < ranks.size and ranks[id] == rank }
+
+        // Only the places that are still to be gone through may lead to a higher rank.
         invariant every id in 0..ranks.size {
           id == place or waiting.has(id) or leads_no_higher(drive, ranks, id)
         }

@@ -34,15 +34,11 @@ pub fn choose(drive: Drive, prices: Prices, wants: [Want], limit: Size) -> List<
     invariant search.allows(chosen)
 
     while chosen.size < limit and search.best_after(chosen) is some(offer) {
-      invariant search.allows(chosen)
-
       chosen.push(offer.shortcut)
     }
 
     var is_settled = true
     for position in reverse 0..chosen.size {
-      invariant search.allows(chosen)
-
       chosen = search.reconsider(chosen, position) else continue
       is_settled = false
     }

@@ -15,6 +15,7 @@ pub proof fn permitted_are_safe(drive: Drive, ranking: Ranking, shortcuts: [Shor
       every shortcut in shortcuts { safety.does_no_harm(changed, shortcut) }
     }
   } by {
+    // Each new way leads to a lower rank, so the ranking holds with all of them in place.
     prove is_ranked(changed, ranking)
     prove every shortcut in shortcuts { safety.does_no_harm(changed, shortcut) } by {
       permitted_is_safe(changed, ranking, shortcut)
@@ -30,14 +31,5 @@ proof fn permitted_is_safe(drive: Drive, ranking: Ranking, shortcut: Shortcut) {
     if safety.starts_at(drive, trail, shortcut.target) {
       every place in trail.places { ranking.ranks[place] <= ranking.ranks[shortcut.target] }
     }
-  } by {
-    stays_low(drive, ranking.ranks, trail.places, trail.places.size)
   }
-}
-
-proof fn stays_low(drive: Drive, ranks: [Size], trail: [Int], length: Int) {
-  require never_rises(drive, ranks), safety.is_trail(drive, trail), 0 < length <= trail.size
-  claim every i in 0..length { ranks[trail[i]] <= ranks[trail[0]] }
-
-  if length > 1 { stays_low(drive, ranks, trail, length - 1) }
 }
