@@ -100,6 +100,16 @@ test "a shortcut below the top is reported and made in its own folder" with scen
   })
 }
 
+test "five shortcuts are proposed unless the user asks for another number" with scenarios {
+  with_drive(() => {
+    files = List.filled_by(7, n => "Finance/{n}/a/b/sheet {n}")
+    for file in files { write_file("d/{file}", "") }
+    rows = "file,frequency\n{files.map(file => "{file},1\n").join("")}"
+    expect run_command("d -", input: rows).stdout.count("     saves  ") == 5
+    expect run_command("d - -n 6", input: rows).stdout.count("     saves  ") == 6
+  })
+}
+
 test "with no shortcuts allowed, or nothing wanted, nothing is saved" with scenarios {
   with_drive(() => {
     limited = run_command("d wanted.csv -n 0").stdout
@@ -144,6 +154,20 @@ test "no shortcut leads to what can't be read" with scenarios {
 
       """
     expect result.stdout.ends_with(ending)
+  })
+}
+
+test "a hidden folder that can't be read could hide a loop too" with scenarios {
+  with_drive(() => {
+    write_file("d/Finance/2027/Budget/actuals.ods", "")
+    write_file("d/Finance/2027/Budget/.private/notes", "")
+    rows = "{list}Finance/2027/Budget/actuals.ods,39\n"
+    expect run_command("d - -n 1", input: rows).stdout.contains("1. Shortcut to Budget\n")
+
+    main_host().edit_disk(disk => { disk.denied = ["d/Finance/2027/Budget/.private"] })
+    report = run_command("d - -n 1", input: rows).stdout
+    expect report.starts_with("Surveyed 5 folders") and report.contains("1. Shortcut to plan.ods\n")
+    expect report.ends_with("leads here\n  Finance/2027/Budget/.private: access is denied\n")
   })
 }
 

@@ -18,6 +18,17 @@ test "two shortcuts in one folder get different names" {
 }
 
 test "whatever the search chooses keeps the rules" (sample: Sample, limit: samples.Small) {
+  expect_rules_kept(sample, limit)
+}
+
+test "a shortcut that only pays later is listed later" {
+  expect_rules_kept(
+    Sample { growths: [:file(5)], folder_price: 0, name_price: 1, needs: [1, 8] },
+    3,
+  )
+}
+
+fn expect_rules_kept(sample: Sample, limit: Size) {
   (drive, prices, wants) = sample.parts()
   shortcuts = search.choose(drive, prices, wants, limit)
   made = plan(drive, prices, wants, shortcuts, [])

@@ -9,3 +9,13 @@ test "a shortcut that costs more than it gains at its turn says why it's there" 
     "          It only pays together with those below.",
   ]
 }
+
+test "so does one that only breaks even" {
+  drive = drive_of(["busy", "a/rare"])
+  wants = [want(drive, "busy", 10), want(drive, "a/rare", 1)]
+  plan = plans.plan(drive, usual, wants, [shortcut(drive, "", "a/rare")], [])
+  expect proposal_lines(plan)[3..] == [
+    "   saves  0 (10 gained, less 10 for clutter)",
+    "          It only pays together with those below.",
+  ]
+}

@@ -160,6 +160,14 @@ test "a link to a folder outside, or to something that can't be examined, may le
     """
 }
 
+test "a hidden link that can't be examined may lead anywhere too" {
+  make_files(["d/sheet", "locked/sheet"])
+  make_link("d/.blind", "../locked/sheet")
+  file_details.chmod("locked", 0)
+  drive = scan_for([]).drive
+  expect drive.places[top].ways.any(way => way.is_hidden and drive.places[way.to].kind is :unseen)
+}
+
 test "the drive may be the whole file system" {
   make_files(["d/sheet"])
   found = scan("/", [Row { file: "here/d/sheet", frequency: 1 }], false)
