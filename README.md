@@ -80,25 +80,36 @@ shortcuts take about 4 seconds and 160 MB. Two hundred take about 25 seconds.
 
 ## What's proved, and what isn't
 
-The proofs are about the drive as the scan found it, and the figures before they're printed.
+The proofs are about the drive as the scan found it, and the figures before they're printed. They
+cover the runs that finish, and don't show that every run does.
 
 Proved:
+- Each route can be followed from the top to its file, by names that aren't hidden, and no other such
+  route is cheaper.
 - Each total is the sum of the routes' costs times their frequencies, and each cost is the price of
   the folders that the route opens and the names that they show.
-- The shortcuts' savings add up to the total before less the total after, so no gain counts twice.
-- Each route can be followed from the top to its file, by names that aren't hidden.
+- The figures after are for the same drive with one more link, and one more name to scan, for each
+  shortcut. Nothing else is added or left out.
+- Each shortcut's saving is the total with the shortcuts above it, less the total with it as well.
+  Its clutter is what it adds to the routes that it makes dearer. The savings add up to the total
+  before less the total after, so no gain counts twice.
+- The search chooses only safe shortcuts. With all of them in place, nobody who takes one can browse
+  back to its folder, even by hidden names, or on to anything that the scan couldn't look into. The
+  program still checks this on every run, and that check is proved never to stop it.
 - The search chooses no more shortcuts than the limit.
 - The program changes no file, and starts no other program.
 
-Checked on every run: with all the shortcuts in place, nobody who takes one can browse back to its
-folder, or on to a folder that the scan couldn't look into. The check is proved to let no such plan
-through. If it refused one, the program would stop without a report.
-
 Only tested:
-- That each route is the cheapest, each choice is the best at its turn, and no shortcut could be
+- That the shortcuts are worth having, since a search that chose none would pass the proofs. Every
+  safe one along today's routes is considered, each choice is the best at its turn, and none could be
   spared. These are compared with a slow model on generated drives.
-- The scan itself: resolving links, noticing broken ones and finding what's readable. Permissions
-  are tested on a simulated disk.
-- Reading the list, naming the shortcuts, the split of a saving into gain and clutter, and writing
-  the report and the script. test/apply.py makes the proposed links on 100 random real drives, and
-  compares the report with the disk.
+- The scan itself: resolving links, noticing broken ones, telling places apart and finding what's
+  readable. Permissions and second disks are tested only on a simulated disk, and bind mounts not
+  at all.
+- Reading the options and the list, and writing the report and the script.
+- Naming the shortcuts. The proofs take a new link to change nothing else, so they rely on its name
+  being free, and on its not bringing a broken link back to life.
+
+test/apply.py surveys 200 random real drives, with symbolic links, hard links and hidden names, at
+various prices. It follows each printed route on the disk, makes the links one at a time to check
+each saving, and takes each away again to see that it was needed.
