@@ -3,6 +3,11 @@ test "columns are found by name, and others are ignored" {
     == [Row { file: "a, b.ods", frequency: 40 }, Row { file: " c", frequency: 0 }]
 }
 
+test "two ignored columns may have the same heading" {
+  expect parse("file,Notes,frequency,notes\na.ods,daily,40,Ann\n")
+    == [Row { file: "a.ods", frequency: 40 }]
+}
+
 test "a file's name needn't be UTF-8" {
   rows = parse(concat(["file,frequency\ncaf", [0xe9], ",1\n"]))
   expect system.raw_name_bytes(rows[0].file) == concat(["caf", [0xe9]])
