@@ -8,6 +8,39 @@ test "two ignored columns may have the same heading" {
     == [Row { file: "a.ods", frequency: 40 }]
 }
 
+type Heading = notes | shouted_notes | empty | space | file_owner
+
+table heading_text(heading: Heading) -> Str {
+  :notes         => "notes"
+  :shouted_notes => "NOTES"
+  :empty         => ""
+  :space         => " "
+  :file_owner    => "file owner"
+}
+
+type OtherColumn { position: u8, heading: Heading, cell: Text }
+
+test "other columns change nothing, wherever they are and whatever they hold" (
+  others: List<OtherColumn>,
+) {
+  var headings: List<Text> = ["file", "frequency"], cells: List<Text> = ["a.ods", "40"]
+  for other in others {
+    position = other.position % (headings.size + 1)
+    headings.insert(position, heading_text(other.heading))
+    cells.insert(position, "\"{other.cell.replace("\"", "\"\"")}\"")
+  }
+
+  expect parse("{headings.join(",")}\n{cells.join(",")}\n")
+    == [Row { file: "a.ods", frequency: 40 }]
+}
+
+test "a list that could be read in two ways is refused" {
+  expect parse("file,frequency,File\na,1,b\n") fails BadList { .. }
+  expect parse("frequency,file,frequency\n1,a,2\n") fails BadList { .. }
+  expect parse("file,frequency\na,1,200\n") fails BadList { .. }
+  expect parse("file,frequency,year\na,2027\n") fails BadList { .. }
+}
+
 test "a file's name needn't be UTF-8" {
   rows = parse(concat(["file,frequency\ncaf", [0xe9], ",1\n"]))
   expect system.raw_name_bytes(rows[0].file) == concat(["caf", [0xe9]])
