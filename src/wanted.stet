@@ -14,13 +14,21 @@ pub fn parse(contents: [u8]) -> List<Row> {
 }
 
 fn read_rows(text: Str) -> List<Row> {
-  var reader = csv.named_reader(text, ','), rows = List<Row>()
-  reader.rename_columns(name => name.trim().lower_ascii())
-  file_column = column(reader.names, "file")
-  frequency_column = column(reader.names, "frequency")
+  // A named reader would refuse any repeated heading, even of a column that's ignored.
+  var reader = csv.reader(text, ','), rows = List<Row>()
+  if not reader.next() { fail BadList { message: "there are no lines" } }
+  headings = reader.row.map(heading => heading.trim().lower_ascii())
+  file_column = column(headings, "file")
+  frequency_column = column(headings, "frequency")
   while reader.next() {
     // A spreadsheet saves an empty row as commas.
     if reader.row.all(cell => cell.is_empty()) { continue }
+    if reader.row.size != headings.size {
+      fail BadList {
+        message: "line {reader.line}: it has a different number of cells than the first",
+      }
+    }
+
     file = reader.row[file_column]
     if file.is_empty() {
       fail BadList { message: "line {reader.line}: no file is named" }
@@ -36,8 +44,12 @@ fn read_rows(text: Str) -> List<Row> {
   rows
 }
 
-fn column(names: [Text], name: Str) -> Size {
-  names.find_where(each => each == name)
+fn column(headings: [Text], name: Str) -> Size {
+  if headings.count(each => each == name) > 1 {
+    fail BadList { message: "the first line has more than one column called {name}" }
+  }
+
+  headings.find_where(each => each == name)
     else fail BadList { message: "the first line has no column called {name}" }
 }
 
