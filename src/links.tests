@@ -10,6 +10,15 @@ test "a name is new to its folder, whatever the case" {
   expect name_for(drive, proposed, []) == "Shortcut 3 to plan.ods"
 }
 
+test "a name is taken in every spelling that a disk which ignores case takes for it" {
+  (own, other) = each(("Straße", "STRASSE"), ("ΟΔΟΣ.ods", "οδος.ods"), ("caf\u{e9}", "cafe\u{301}"))
+  var drive = drive_of(["a/{own}"])
+  proposed = shortcut(drive, "", "a/{own}")
+  expect name_for(drive, proposed, ["../Shortcut to {other}"]) == "Shortcut 2 to {own}"
+  add(edit drive, "Shortcut to {other}", :file)
+  expect name_for(drive, proposed, []) == "Shortcut 2 to {own}"
+}
+
 test "a name doesn't revive a broken link" {
   drive = drive_of(["a/b/plan.ods"])
   expect name_for(drive, shortcut(drive, "", "a/b"), ["../../Shortcut to b/."]) == "Shortcut 2 to b"
