@@ -9,9 +9,9 @@ const max_name_bytes = 255  // Linux's NAME_MAX
 // It's also in none of `broken_targets`. A broken link that came back to life through the new name
 // would be a way that nobody had checked for loops.
 pub fn name_for(drive: Drive, shortcut: Shortcut, broken_targets: [Text]) -> Text {
-  var taken = Set.of(drive.places[shortcut.folder].names.map(name => unicode.lower(name)))
+  var taken = Set.of(drive.places[shortcut.folder].names.map(name => unicode.name_key(name)))
   for broken in broken_targets {
-    for name in broken.split('/') { taken.add(unicode.lower(name)) }
+    for name in broken.split('/') { taken.add(unicode.name_key(name)) }
   }
 
   own_name = drive.places[shortcut.target].path.split('/').last() else panic("a split has a part")
@@ -21,7 +21,7 @@ pub fn name_for(drive: Drive, shortcut: Shortcut, broken_targets: [Text]) -> Tex
 
     // A long name loses its start, since its extension decides which program opens it.
     name = "{prefix}{own_name.last_bytes(max_name_bytes - prefix.size)}"
-    if not taken.has(unicode.lower(name)) { return name }
+    if not taken.has(unicode.name_key(name)) { return name }
     number += 1
   }
 }
