@@ -160,6 +160,20 @@ test "a link to a folder outside, or to something that can't be examined, may le
     """
 }
 
+test "a link to a folder outside the drive is a route to the wanted files in it" {
+  make_files(["d/readme", "d2/2027/rates", "d2/2026/rates"])
+  make_link("d/shared", "../d2")
+  expect routes_in(scan_for([each("shared/2027/rates", "/here/d2/2027/rates")]))
+    == ["shared/2027/rates 35"]
+}
+
+test "a route may leave the drive and come back" {
+  make_files(["d/a/b/c/d/e/plan", "hub/readme"])
+  make_link("d/hub", "../hub")
+  make_link("hub/plan", "../d/a/b/c/d/e/plan")
+  expect routes_in(scan_for(["hub/plan"])) == ["hub/plan 24"]
+}
+
 test "a hidden link that can't be examined may lead anywhere too" {
   make_files(["d/sheet", "locked/sheet"])
   make_link("d/.blind", "../locked/sheet")
