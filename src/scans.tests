@@ -174,6 +174,38 @@ test "a route may leave the drive and come back" {
   expect routes_in(scan_for(["hub/plan"])) == ["hub/plan 24"]
 }
 
+// The drive is d.
+const folders: List<Text> = ["d", "x", "d/a", "x/y", "d/a/b", "x/y/z", "d/a/b/c", "w"]
+
+test "a route that the list spells out is never missed, wherever its links go" (
+  picks: List<u8>,
+  file_pick: u8,
+) {
+  for folder in folders { make_files(["{folder}/sheet"]) }
+
+  // Someone browses from the top through these places, by a link wherever it isn't just down.
+  stops = picks.first_items(6).map(pick => copy folders[pick % folders.size])
+    + ["{folders[file_pick % folders.size]}/sheet"]
+  var route = "", opened: List<Text> = ["d"]
+  for number, stop in stops {
+    (above, own_name) = stop.cut_last('/')
+    name: Text = if above == opened[number] and own_name is some(own) {
+      own
+    } else {
+      "link {number}"
+    }
+
+    if name.starts_with("link") { make_link("{opened[number]}/{name}", "/here/{stop}") }
+    route = drives.join(route, name)
+    opened.push(stop)
+  }
+
+  names = opened[..stops.size].sum(folder => io.list_names(system.any_path(folder)).size)
+  found = scan_for([route])
+  expect found.left_out.is_empty()
+  expect surveys.survey(found.drive, usual, found.wants).routes[0].cost <= 10 * stops.size + names
+}
+
 test "a hidden link that can't be examined may lead anywhere too" {
   make_files(["d/sheet", "locked/sheet"])
   make_link("d/.blind", "../locked/sheet")
