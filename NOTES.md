@@ -10,8 +10,12 @@ SPEC.md is a brief, so these were decided here. The owner may want them otherwis
 - **Who has to be able to read a shortcut's target?** Whoever runs the survey. It doesn't work out
   what other users may read.
 - **Could a folder that can't be looked into hide a loop?** It could hold a link back. So no
-  shortcut goes to a folder that leads to an unreadable folder, or to a folder outside the drive.
-  The files in such a folder can still get shortcuts.
+  shortcut goes to a folder that leads to an unreadable folder, or to one outside the drive that
+  wasn't surveyed. The files in such a folder can still get shortcuts.
+- **How far are links followed out of the drive?** Only into the folders that a wanted file's path
+  goes through, as the list spells it or as it really is. A cheaper route through any other folder
+  outside is missed, and that folder is listed as not surveyed. The alternative is to follow every
+  link, but then one link to / brings in the whole machine.
 
 ## Rules that must always hold
 1. No proposed shortcut lets me browse in a circle.
@@ -33,7 +37,7 @@ SPEC.md is a brief, so these were decided here. The owner may want them otherwis
 - The list's headings may be in any case and order, and other columns are ignored. Spaces in a file's
   cell are part of its name.
 - A frequency is at most 4,294,967,295 and a price at most 65,535, which keeps the sums exact.
-- Folders outside the drive aren't surveyed. A link to a wanted file outside it is still a route.
+- A shortcut may lead to a file or a folder outside the drive, but is never put outside it.
 - Other disks that are mounted inside the drive are surveyed. Anything whose path is longer than
   Linux allows (4,095 bytes) is listed as not surveyed.
 - A shortcut is called "Shortcut to NAME". It gets a number if that name is taken in any case, or if

@@ -110,6 +110,6 @@ Only tested:
 - Naming the shortcuts. The proofs take a new link to change nothing else, so they rely on its name
   being free, and on its not bringing a broken link back to life.
 
-test/apply.py surveys 200 random real drives, with symbolic links, hard links and hidden names, at
-various prices. It follows each printed route on the disk, makes the links one at a time to check
-each saving, and takes each away again to see that it was needed.
+test/apply.py surveys 260 random real drives, with symbolic links, hard links, hidden names and
+folders that were moved out, at various prices. It follows each printed route on the disk, makes the
+links one at a time to check each saving, and takes each away again to see that it was needed.

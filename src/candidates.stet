@@ -19,6 +19,7 @@ pub fn leads_to_wanted(drive: Drive, wants: [Want]) -> List<Bool> {
 // Those with the same target are next to each other.
 pub fn allowed(drive: Drive, prices: Prices, wants: [Want]) -> List<Shortcut> {
   claim safety.are_safe_together(drive, result)
+  claim drives.are_well_placed(drive, result)
 
   ranking = ranks.ranking(drive)
   is_useful = leads_to_wanted(drive, wants)
@@ -28,6 +29,8 @@ pub fn allowed(drive: Drive, prices: Prices, wants: [Want]) -> List<Shortcut> {
   for target, _ in arrivals {
     if not is_useful[target] { continue }
     for step in routes.steps_to(arrivals, target) {
+      if not drive.places[step.folder].takes_shortcuts { continue }
+
       // The folder leads to the target, so their ranks are the same just if the target leads back.
       shortcut = Shortcut { folder: step.folder, target }
       if ranking.permits(shortcut) { shortcuts.push(shortcut) }

@@ -25,6 +25,14 @@ test "no shortcut goes to a folder that leads to something unseen" {
   expect is_allowed(drive, "", "a/b/c")
 }
 
+test "no shortcut goes in a folder that takes none, though one may lead there" {
+  var drive = drive_of(["a/b/c/sheet"])
+  id = samples.id_of(drive, "a/b")
+  drive.places[id].takes_shortcuts = false
+  expect not is_allowed(drive, "a/b", "a/b/c/sheet")
+  expect is_allowed(drive, "", "a/b") and is_allowed(drive, "a", "a/b/c/sheet")
+}
+
 test "exactly the safe shortcuts along today's routes are allowed" (growths: List<Growth>) {
   drive = grown(growths)
   wants = wants_in(drive, [])

@@ -30,6 +30,7 @@ pub data Place {
   names: List<Text> = [],  // all that a folder holds, even those that are hidden or lead nowhere
   shown_names: Size = 0,
   ways: List<Way> = [],
+  takes_shortcuts: Bool = true,  // whether a shortcut may be put here
 }
 
 pub data Drive { places: List<Place> }
@@ -52,6 +53,10 @@ pub fn Drive.whole_graph(self) -> Graph {
 // A new link in `folder` that leads to `target`.
 pub data Shortcut { folder: PlaceId, target: PlaceId }
 
+pub spec fn are_well_placed(drive: Drive, shortcuts: [Shortcut]) -> Bool {
+  every shortcut in shortcuts { drive.places.get(shortcut.folder)?.takes_shortcuts == true }
+}
+
 // `after` is `before` with one more name in the shortcut's folder, which is shown, and is a link to
 // its target. All else is the same.
 pub spec fn adds_only(before: Drive, after: Drive, shortcut: Shortcut, name: Text) -> Bool {
@@ -62,6 +67,7 @@ pub spec fn adds_only(before: Drive, after: Drive, shortcut: Shortcut, name: Tex
       if id == shortcut.folder {
         now.kind == was.kind
           and now.path == was.path
+          and now.takes_shortcuts == was.takes_shortcuts
           and now.names == was.names + [name]
           and now.shown_names == was.shown_names + 1
           and now.ways
@@ -83,5 +89,8 @@ pub fn Drive.add_shortcut(edit self, shortcut: Shortcut, name: Str) {
 }
 
 pub fn join(folder: Str, name: Str) -> Text {
-  if folder.is_empty() { name } else { "{folder}/{name}" }
+  if folder.is_empty() or folder == "/" { "{folder}{name}" } else { "{folder}/{name}" }
 }
+
+// Takes a real path, spelled as `Place.path` is.
+pub fn is_outside(path: Str) -> Bool { path.starts_with("/") }

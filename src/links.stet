@@ -30,7 +30,7 @@ pub fn name_for(drive: Drive, shortcut: Shortcut, broken_targets: [Text]) -> Tex
 // mounted. Both paths are real ones, so each `..` leads where it seems to.
 pub fn target_for(drive: Drive, shortcut: Shortcut) -> Text {
   target = drive.places[shortcut.target].path
-  if target.starts_with("/") { return target }
+  if drives.is_outside(target) { return target }
   from = names_in(drive.places[shortcut.folder].path)
   to = names_in(target)
   var shared = 0

@@ -30,7 +30,15 @@ pub data Scan {
 const max_links_in_path = 40  // Linux's MAXSYMLINKS
 
 type Identity = (Int, Int)
-type Scanner { found: Scan, shows_hidden: Bool, ids: Map<Identity, PlaceId> = Map() }
+
+type Scanner {
+  found: Scan,
+  shows_hidden: Bool,
+  ids: Map<Identity, PlaceId> = Map(),
+  // The folders that the wanted files' paths go through. Outside the drive only these are listed,
+  // since one link to / would otherwise bring in the whole machine.
+  on_the_way: Set<Identity> = Set(),
+}
 
 // Why a wanted file can't be priced, where the system reports no error.
 type NotAFile {}
@@ -80,7 +88,21 @@ fn Scanner.locate(edit self, file: Str) -> PlaceId {
 
   // Opening it is the one test of readability that takes in modes, ACLs and a file server's rules.
   _ = file_details.open_regular_file(path)
-  @place_for(metadata, :file, @real_path(path))
+  real_path = @real_path(path)
+  @note_folders_above(file)
+  if drives.is_outside(real_path) { @note_folders_above(real_path) }
+  @place_for(metadata, :file, real_path)
+}
+
+// It stops at the top, since no route gains by coming back there.
+fn Scanner.note_folders_above(edit self, file: Str) {
+  var path = file
+  while path.cut_last('/') is (above, some(_)) {
+    folder = identity(existing(@on_disk("{above}/")))
+    if @ids.get(folder) == top { return }
+    @on_the_way.add(folder)
+    path = above
+  }
 }
 
 fn Scanner.list(edit self, folder: PlaceId) {
@@ -108,7 +130,7 @@ fn Scanner.follow(edit self, path: Str) -> (PlaceId, Bool)? {
   // This is none if the name was removed since the listing.
   metadata = try file_details.metadata(@on_disk(path), follow: false)
   match metadata.kind {
-    :folder => (@place_for(metadata, :folder, path), false)
+    :folder => (@folder_at(metadata, path, path), false)
     :link => (try @follow_link(path), true)
     else => (try @ids.get(identity(metadata)), false)
   }
@@ -128,18 +150,26 @@ fn Scanner.follow_link(edit self, path: Str) -> PlaceId? {
 
   if @ids.get(identity(target)) is some(known) { return known }
   if target.kind is not :folder { return none }
-  real_path = @real_path(link)
-  if real_path.starts_with("/") {
-    return @add_unseen(path, "it leads to a folder outside the drive")
+  @folder_at(target, @real_path(link), path)
+}
+
+// The place of a folder that the name at `met_at` leads to.
+fn Scanner.folder_at(edit self, metadata: Metadata, real_path: Str, met_at: Str) -> PlaceId {
+  if @ids.get(identity(metadata)) is some(known) { return known }
+  is_outside = drives.is_outside(real_path)
+  if is_outside and not @on_the_way.has(identity(metadata)) {
+    return @add_unseen(met_at, "it leads to a folder outside the drive")
   }
 
-  @place_for(target, :folder, real_path)
+  id = @place_for(metadata, :folder, real_path)
+  @found.drive.places[id].takes_shortcuts = not is_outside
+  id
 }
 
 // A link may be broken only because another one is, which the scan won't meet if it's outside the
 // drive. A shortcut with the name that's missing there would bring both back to life.
 fn Scanner.add_onward_targets(edit self, path: Str, first_target: Str) {
-  var link = "{@prefix()}{path}", target = Text(first_target)
+  var link = @absolute(path), target = Text(first_target)
   for _ in 0..max_links_in_path {
     link = @broken_link_in(link.cut_last('/').0, target) else return
     target = target_of(@on_disk(link))
@@ -195,8 +225,10 @@ fn Scanner.leave_out_unreachable(edit self) {
 }
 
 // The user's list and the drive's links may name any path. The limits allow only reading.
-fn Scanner.on_disk(self, path: Str) -> Path {
-  system.any_path(if path.starts_with("/") { path } else { "{@prefix()}{path}" })
+fn Scanner.on_disk(self, path: Str) -> Path { system.any_path(@absolute(path)) }
+
+fn Scanner.absolute(self, path: Str) -> Text {
+  if path.starts_with("/") { path } else { "{@prefix()}{path}" }
 }
 
 // Spells a path as `Place.path` does.

@@ -145,8 +145,8 @@ test "a link can lead past a folder that can't be listed" {
 }
 
 test "a link to a folder outside, or to something that can't be examined, may lead anywhere" {
-  make_files(["d/locked/sheet", "d2/rates"])
-  make_link("d/away", "../d2")
+  make_files(["d/locked/sheet", "d2/rates", "d3/other"])
+  make_link("d/away", "../d3")
   make_link("d/blind", "locked/sheet")
   make_link("d/rates", "../d2/rates")
   file_details.chmod("d/locked", 0)
@@ -172,6 +172,24 @@ test "a route may leave the drive and come back" {
   make_link("d/hub", "../hub")
   make_link("hub/plan", "../d/a/b/c/d/e/plan")
   expect routes_in(scan_for(["hub/plan"])) == ["hub/plan 24"]
+}
+
+test "outside the drive, only the folders on a wanted file's path are listed" {
+  make_files(["d/sheet", "d2/2027/rates", "d2/2026/rates"])
+  make_link("d/all", "/")
+  make_link("d/shared", "../d2")
+  make_link("d2/old", "gone")
+  found = scan_for(["/here/d/sheet"])
+  expect found.unseen.map(gap => copy gap.path) == ["all", "shared"]
+  expect found.broken_links.is_empty()
+
+  further = scan_for(["shared/2027/rates"])
+  expect further.drive.places
+      .filter(place => place.kind is :folder)
+      .map(place => (copy place.path, place.takes_shortcuts))
+    == [("", true), ("/", false), ("/here/d2", false), ("/here", false), ("/here/d2/2027", false)]
+  expect further.unseen.any(gap => gap.path == "/here/d2/2026")
+  expect further.broken_links.map(link => copy link.path) == ["/here/d2/old"]
 }
 
 // The drive is d.

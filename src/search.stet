@@ -25,6 +25,7 @@ type Host { folder: PlaceId, targets: List<PlaceId> = [], bound: i128 = 0 }
 pub fn choose(drive: Drive, prices: Prices, wants: [Want], limit: Size) -> List<Shortcut> {
   claim result.size <= limit
   claim safety.are_safe_together(drive, result)
+  claim drives.are_well_placed(drive, result)
 
   search = Search(drive, prices, wants)
   var chosen = List<Shortcut>()
@@ -89,6 +90,7 @@ fn Search.in_saving_order(self, take waiting: List<Shortcut>) -> List<Shortcut> 
 
 fn Search.new(drive: Drive, prices: Prices, wants: [Want]) -> Search {
   claim safety.are_safe_together(drive, result.allowed)
+  claim drives.are_well_placed(drive, result.allowed)
 
   is_useful = candidates.leads_to_wanted(drive, wants)
   places = drive.places.map(place => Place {

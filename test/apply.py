@@ -3,9 +3,11 @@
 import collections
 import csv
 import os
+import pathlib
 import random
 import re
 import subprocess
+from os.path import realpath
 
 PROGRAM = os.environ["PROGRAM"]
 # The last one isn't UTF-8.
@@ -16,8 +18,8 @@ DEFAULT_PRICES = (10, 1)
 met = collections.Counter()
 
 
-def make_drive(top, rng):
-    """Returns the wanted files and their frequencies."""
+def make_drive(top, rng, moves):
+    """Returns the wanted files and their frequencies. It moves some folders out of the drive."""
     os.mkdir(top)
     folders, wanted = [top], []
     for n in range(60):
@@ -30,6 +32,12 @@ def make_drive(top, rng):
             open(path, "w").close()
             if rng.random() < 0.4:
                 wanted.append((path, rng.randrange(30)))
+    for n in range(moves):
+        folder, away = rng.choice(folders[1:]), os.path.abspath(f"{top} away {n}")
+        os.rename(realpath(folder), away)
+        if os.path.islink(folder):
+            os.remove(folder)
+        os.symlink(away, folder)
     files = [path for path, _ in wanted]
     for n in range(rng.randrange(4) if files else 0):
         twin = f"{rng.choice(folders)}/{rng.choice(['', '', '.'])}twin {n}"
@@ -40,7 +48,7 @@ def make_drive(top, rng):
     for n in range(rng.randrange(5)):
         folder = rng.choice(folders)
         target = rng.choice(folders + files + [f"{top}/gone"] * 4)
-        spelled = rng.choice([os.path.abspath(target), os.path.relpath(target, folder)])
+        spelled = rng.choice([os.path.abspath(target), os.path.relpath(target, realpath(folder))])
         os.symlink(spelled, f"{folder}/{rng.choice(['', '.'])}link {n}")
     return wanted
 
@@ -50,6 +58,19 @@ def identity(path):
     return found.st_dev, found.st_ino
 
 
+def is_inside(path, top):
+    return f"{path}/".startswith(f"{realpath(top)}/")
+
+
+def spelled(path, top):
+    """How the report names a real path."""
+    return printed(os.path.relpath(path, realpath(top)) if is_inside(path, top) else path)
+
+
+def folders_above(path):
+    return {realpath(folder) for folder in pathlib.PurePath(path).parents}
+
+
 def printed(name):
     return re.sub("[\n\udce9]", "\ufffd", name)
 
@@ -57,9 +78,9 @@ def printed(name):
 class Browser:
     """Someone who browses the real disk."""
 
-    def __init__(self, prices, sees_hidden):
+    def __init__(self, prices, sees_hidden, may_open=lambda folder: True):
         self.folder_price, self.name_price = prices
-        self.sees_hidden = sees_hidden
+        self.sees_hidden, self.may_open = sees_hidden, may_open
 
     def names(self, folder):
         return [name for name in os.listdir(folder) if self.sees_hidden or name[0] != "."]
@@ -68,8 +89,8 @@ class Browser:
         """Returns the least cost of getting to each file and folder, by its identity."""
         costs, waiting = {identity(start): 0}, [start]
         while waiting:
-            folder = os.path.realpath(waiting.pop())
-            if not os.path.isdir(folder):
+            folder = realpath(waiting.pop())
+            if not os.path.isdir(folder) or not self.may_open(folder):
                 continue
             names = self.names(folder)
             cost = costs[identity(folder)] + self.folder_price + self.name_price * len(names)
@@ -116,7 +137,8 @@ def check_routes(report, label, browser, top, wanted):
         expected = [route.count(" > ") + 1, scanned, cost, frequency, cost * frequency]
         assert list(map(number, figures)) == expected
         total += cost * frequency
-        met["routes by a hard link"] += os.path.realpath(end) != os.path.realpath(path)
+        met["routes by a hard link"] += realpath(end) != realpath(path)
+        met["routes out of the drive"] += not is_inside(realpath(end), top)
         met["routes by a hidden name"] += "/." in end
     assert list(map(number, re.findall(rf"^  {label} +(\S+)$", report, re.MULTILINE))) == [total]
 
@@ -136,13 +158,14 @@ def make_shortcuts(report, script, browser, top, wanted):
         made.append(link)
         inside = "" if folder == "the top folder" else f"{folder}/"
         assert printed(os.path.relpath(link, top)) == inside + name
-        assert printed(os.path.relpath(os.path.realpath(link), os.path.realpath(top))) == target
+        assert spelled(realpath(link), top) == target
 
         falls = [was - now for was, now in zip(efforts, browser.efforts(top, wanted))]
         gain, clutter = sum(max(fall, 0) for fall in falls), sum(max(-fall, 0) for fall in falls)
         assert list(map(number, figures)) == [gain - clutter, gain, clutter]
         met["shortcuts"] += 1
         met["shortcuts to a folder"] += os.path.isdir(link)
+        met["shortcuts out of the drive"] += not is_inside(realpath(link), top)
         met["shortcuts below the top"] += inside != ""
     return made
 
@@ -161,7 +184,7 @@ def check_shortcut(link, browser, top, wanted):
 
 def check(seed):
     top, rng = f"drive {seed}", random.Random(seed)
-    listed = make_drive(top, rng)
+    listed = make_drive(top, rng, moves=0 if seed < 200 else 1 + seed % 2)
     with open("wanted.csv", "w", encoding="utf-8", errors="surrogateescape", newline="") as file:
         rows = [(os.path.relpath(path, top), frequency) for path, frequency in listed]
         csv.writer(file).writerows([("file", "frequency")] + rows)
@@ -171,7 +194,8 @@ def check(seed):
     if seed % 3 != 0:
         prices = rng.choice([0, 1, 3, 25, 65_535]), rng.choice([0, 1, 2, 7, 65_535])
         command += ["--folder-cost", str(prices[0]), "--name-cost", str(prices[1])]
-    browser = Browser(prices, sees_hidden=seed % 4 == 0)
+    on_the_way = set().union(*(folders_above(path) | folders_above(realpath(path)) for path, _ in listed))
+    browser = Browser(prices, seed % 4 == 0, lambda at: is_inside(at, top) or at in on_the_way)
     if browser.sees_hidden:
         command.append("--hidden")
 
@@ -191,12 +215,14 @@ def check(seed):
     def reported(ending):
         return re.findall(rf"^  (.*){ending}$", report, re.MULTILINE)
 
-    def spelled(paths):
-        return [printed(os.path.relpath(path, top)) for path in paths]
-
-    broken = [path for path in untouched if not os.path.exists(path)]
-    assert sorted(reported(" -> .*, which is missing")) == sorted(spelled(broken))
-    assert reported(": no route leads to it from the top") == spelled(left_out)
+    met_places = Browser(prices, True, browser.may_open).costs_from(top)
+    listed_outside = [at for at in on_the_way if not is_inside(at, top) and identity(at) in met_places]
+    paths = [os.path.abspath(path) for path in untouched]
+    paths += [f"{folder}/{name}" for folder in listed_outside for name in os.listdir(folder)]
+    broken = [spelled(path, top) for path in paths if not os.path.exists(path)]
+    assert sorted(reported(" -> .*, which is missing")) == sorted(broken)
+    no_route = [printed(os.path.relpath(path, top)) for path in left_out]
+    assert reported(": no route leads to it from the top") == no_route
     met["broken links"] += len(broken)
     met["files left out"] += len(left_out)
 
@@ -211,7 +237,7 @@ def check(seed):
         check_shortcut(link, browser, top, wanted)
 
 
-for seed in range(200):
+for seed in range(260):
     try:
         check(seed)
     except Exception:
