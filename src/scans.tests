@@ -1,6 +1,9 @@
 import system { FakeDisk }
 import unix { FileControl }
+import ./drives { Shortcut }
+import ./links
 import ./samples { usual }
+import ./search
 
 with Fs, Disk, FileInfo, FileControl = FakeDisk.new()
 
@@ -72,6 +75,54 @@ test "places on different disks are different, even with the same inode number" 
     inodes = files.map(file => existing(system.any_path("d/{file}")).inode)
     expect Set.of(inodes).size < files.size
     expect routes_in(scan_for(files)) == ["a/one 25", "a/two 25", "a/three 25", "b/c/four 34"]
+  }
+}
+
+// Stands in for `mount --bind d/a/b d/m`. The test fills both folders alike, and this gives each
+// thing in d/m the device and inode of its twin. Links still resolve from where they're met.
+type BindMount {}
+
+BindMount is FileInfo {
+  fn stat(self, at: system.At, follow: Bool) -> FileInfo.stat {
+    answer = FileInfo.stat(at, follow)
+    (:ok(real), :path(path)) = (answer, at) else return answer
+    if real.kind is :link { return answer }
+    real_path = io.real_path(path) catch _ { panic("it was just found") }
+    below = real_path.strip_prefix("/here/d/m") else return answer
+    FileInfo.stat(:path(system.any_path("/here/d/a/b{below}")), follow)
+  }
+
+  forward stat_of, id_of, open_parent, read_folder, read_names, read_link_in, disk_space
+  forward get_attribute, read_attributes, check_access, has_writer_in, real_path_of
+  forward take_cause, forget_causes, are_new_files_private
+}
+
+const mounts: List<Text> = ["d/a/b", "d/m"]
+
+fn chosen_in(found: Scan, limit: Size) -> List<Shortcut> {
+  search.choose(found.drive, usual, found.wants, limit)
+}
+
+test "no shortcut closes a loop through a link that works by just one of its folder's paths" {
+  make_files(["d/x/y/z/one", "d/x/y/z/two", "d/a/b/readme", "d/m/readme"])
+  make_link("d/x/y/z/side", "/here/d/a/b")
+  for mount in mounts { make_link("{mount}/home", "../../../d") }
+  with FileInfo = BindMount {} {
+    found = scan_for(["x/y/z/one", "x/y/z/two"])
+    [shortcut] = chosen_in(found, 1) else panic("a shortcut would help")
+    expect shortcut.folder == top and found.drive.places[shortcut.target].path == "x/y/z/one"
+  }
+}
+
+test "a shortcut isn't put where it would be broken by its folder's other path" {
+  make_files(["d/busy", "d/a/b/p/q/sheet", "d/m/p/q/sheet"])
+  with FileInfo = BindMount {} {
+    rows = [Row { file: "busy", frequency: 100 }, Row { file: "a/b/p/q/sheet", frequency: 1 }]
+    found = scan("d", rows, false)
+    for shortcut in chosen_in(found, 5) {
+      target = links.target_for(found.drive, shortcut)
+      expect mounts.all(mount => io.exists(system.any_path("{mount}/{target}")))
+    }
   }
 }
 
