@@ -126,6 +126,56 @@ test "a shortcut isn't put where it would be broken by its folder's other path" 
   }
 }
 
+// Goes through the disk and the scanned drive side by side, from a real path and its place.
+fn expect_scan_agrees(found: Scan, folder: Str, place: PlaceId) {
+  for name in io.list_names(system.any_path(folder)) {
+    path = system.any_path("{folder}/{name}")
+    way = found.drive.places[place].ways.first_where(each => each.name == name)
+    metadata = file_details.metadata(path, follow: true) else {
+      expect way is none
+      continue
+    }
+
+    if metadata.kind is not :folder { continue }
+    to = way?.to else panic("the scan missed {folder}/{name}")
+    if found.drive.places[to].kind is :unseen { continue }
+    expect io.real_path(system.any_path(drives.join("d", found.drive.places[to].path)))
+      == io.real_path(path)
+    if not name.starts_with("link") { expect_scan_agrees(found, "{folder}/{name}", to) }
+  }
+}
+
+test "by every path of the drive, names lead where the disk says, and so would the shortcuts" (
+  drawn_links: List<(Bool, u8, u8)>,
+  needs: (u8, u8, u8),
+) {
+  make_files(["d/busy", "d/a/x/y/sheet", "d/a/b/p/q/sheet", "d/m/p/q/sheet"])
+  endings: List<Text> = [".", "a", "x", "x/y", "m/p", "b/p/q", "d"]
+  for number, (is_deeper, ups, ending) in drawn_links.first_items(6) {
+    target = "{"../".repeat(ups % 4)}{endings[ending % endings.size]}"
+    for mount in mounts {
+      make_link("{mount}{if is_deeper { "/p" } else { "" }}/link {number}", target)
+    }
+  }
+
+  rows = [
+    Row { file: "busy", frequency: needs.0 },
+    Row { file: "a/x/y/sheet", frequency: needs.1 },
+    Row { file: "a/b/p/q/sheet", frequency: needs.2 },
+  ]
+
+  with FileInfo = BindMount {} {
+    found = scan("d", rows, false)
+    expect_scan_agrees(found, "d", top)
+
+    // A shortcut that showed in both would be two, of which the search has checked one.
+    for shortcut in chosen_in(found, 5) {
+      folder = "d/{found.drive.places[shortcut.folder].path}"
+      expect not mounts.any(mount => folder.starts_with(mount))
+    }
+  }
+}
+
 test "a link to a file that nobody wants is only a name" {
   make_files(["d/sheet", "d/other", "d2/other"])
   make_link("d/link", each("other", "../d2/other"))
