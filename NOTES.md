@@ -38,6 +38,8 @@ SPEC.md is a brief, so these were decided here. The owner may want them otherwis
   cell are part of its name.
 - A frequency is at most 4,294,967,295 and a price at most 65,535, which keeps the sums exact.
 - A shortcut may lead to a file or a folder outside the drive, but is never put outside it.
+- A folder that the survey meets at two real paths, as by a bind mount, is surveyed at each. No
+  shortcut is put in it or below it, though one may lead there.
 - Other disks that are mounted inside the drive are surveyed. Anything whose path is longer than
   Linux allows (4,095 bytes) is listed as not surveyed.
 - A shortcut is called "Shortcut to NAME". It gets a number if that name is taken in any case, or if

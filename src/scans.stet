@@ -1,11 +1,13 @@
-// Reads a drive from the file system. The kernel resolves every link, and places are told apart by
-// device and inode, so no spelling of a path, hard link or bind mount makes one place look like
-// two.
+// Reads a drive from the file system. The kernel resolves every link. Files are told apart by
+// device and inode, so no spelling of a path or hard link makes one look like two. A folder is a
+// place for each real path that it has, since `..` leads elsewhere from each path at which it's
+// mounted.
 import file_details
 import io
 import system { FsError }
+import unicode
 import unix { FileInfo, Metadata }
-import ./drives { Drive, Kind, Place, PlaceId, Way, top }
+import ./drives { Drive, Place, PlaceId, Way, top }
 import ./surveys { Want }
 import ./wanted { Row }
 
@@ -34,7 +36,8 @@ type Identity = (Int, Int)
 type Scanner {
   found: Scan,
   shows_hidden: Bool,
-  ids: Map<Identity, PlaceId> = Map(),
+  files: Map<Identity, PlaceId> = Map(),
+  folders: Map<Identity, List<PlaceId>> = Map(),
   // The folders that the wanted files' paths go through. Outside the drive only these are listed,
   // since one link to / would otherwise bring in the whole machine.
   on_the_way: Set<Identity> = Set(),
@@ -47,7 +50,7 @@ type NotAFile {}
 pub fn scan(folder: Path, rows: [Row], shows_hidden: Bool) -> Scan {
   root = io.real_path(folder)
   var scanner = Scanner { found: Scan { root, drive: Drive { places: [] } }, shows_hidden }
-  _ = scanner.place_for(existing(folder), :folder, "")
+  _ = scanner.folder_at(existing(folder), "", "")
 
   // The wanted files come first, so that the listings can recognize them by any of their names.
   for row in rows { scanner.add_want(row) }
@@ -91,7 +94,10 @@ fn Scanner.locate(edit self, file: Str) -> PlaceId {
   real_path = @real_path(path)
   @note_folders_above(file)
   if drives.is_outside(real_path) { @note_folders_above(real_path) }
-  @place_for(metadata, :file, real_path)
+  if @files.get(identity(metadata)) is some(known) { return known }
+  id = @add_place(Place { kind: :file, path: real_path })
+  @files[identity(metadata)] = id
+  id
 }
 
 // It stops at the top, since no route gains by coming back there.
@@ -99,7 +105,7 @@ fn Scanner.note_folders_above(edit self, file: Str) {
   var path = file
   while path.cut_last('/') is (above, some(_)) {
     folder = identity(existing(@on_disk("{above}/")))
-    if @ids.get(folder) == top { return }
+    if @folders.get(folder) is some(places) and places.has(top) { return }
     @on_the_way.add(folder)
     path = above
   }
@@ -132,7 +138,7 @@ fn Scanner.follow(edit self, path: Str) -> (PlaceId, Bool)? {
   match metadata.kind {
     :folder => (@folder_at(metadata, path, path), false)
     :link => (try @follow_link(path), true)
-    else => (try @ids.get(identity(metadata)), false)
+    else => (try @files.get(identity(metadata)), false)
   }
 }
 
@@ -148,23 +154,32 @@ fn Scanner.follow_link(edit self, path: Str) -> PlaceId? {
     return none
   }
 
-  if @ids.get(identity(target)) is some(known) { return known }
-  if target.kind is not :folder { return none }
+  if target.kind is not :folder { return @files.get(identity(target)) }
   @folder_at(target, @real_path(link), path)
 }
 
 // The place of a folder that the name at `met_at` leads to.
 fn Scanner.folder_at(edit self, metadata: Metadata, real_path: Str, met_at: Str) -> PlaceId {
-  if @ids.get(identity(metadata)) is some(known) { return known }
   is_outside = drives.is_outside(real_path)
   if is_outside and not @on_the_way.has(identity(metadata)) {
     return @add_unseen(met_at, "it leads to a folder outside the drive")
   }
 
-  id = @place_for(metadata, :folder, real_path)
-  @found.drive.places[id].takes_shortcuts = not is_outside
+  twins = copy @folders.get_or_insert(identity(metadata), [])
+  for twin in twins {
+    if is_same_path(@found.drive.places[twin].path, real_path) { return twin }
+  }
+
+  // A shortcut in a folder that's mounted twice would show at both paths, and be right for one.
+  for twin in twins { @found.drive.places[twin].takes_shortcuts = false }
+  takes_shortcuts = twins.is_empty() and not is_outside
+  id = @add_place(Place { kind: :folder, path: real_path, takes_shortcuts })
+  @folders[identity(metadata)] = twins + [id]
   id
 }
+
+// On a disk that ignores case, the kernel may spell a real path as it was first looked up.
+fn is_same_path(a: Str, b: Str) -> Bool { a == b or unicode.name_key(a) == unicode.name_key(b) }
 
 // A link may be broken only because another one is, which the scan won't meet if it's outside the
 // drive. A shortcut with the name that's missing there would bring both back to life.
@@ -192,20 +207,15 @@ fn Scanner.broken_link_in(self, folder: Str, target: Str) -> Text? {
   none
 }
 
-// Finds the place that the metadata describes, or adds it with this kind and path.
-fn Scanner.place_for(edit self, metadata: Metadata, kind: Kind, path: Str) -> PlaceId {
-  if @ids.get(identity(metadata)) is some(known) { return known }
+fn Scanner.add_place(edit self, take place: Place) -> PlaceId {
   id: PlaceId = @found.drive.places.size
-  @found.drive.places.push(Place { kind, path })
-  @ids[identity(metadata)] = id
+  @found.drive.places.push(place)
   id
 }
 
 fn Scanner.add_unseen(edit self, path: Str, reason: Str) -> PlaceId {
-  id: PlaceId = @found.drive.places.size
-  @found.drive.places.push(Place { kind: :unseen, path })
   @found.unseen.push(Gap { path, reason })
-  id
+  @add_place(Place { kind: :unseen, path })
 }
 
 fn Scanner.mark_unseen(edit self, folder: PlaceId, reason: Str) {

@@ -99,6 +99,15 @@ BindMount is FileInfo {
 
 const mounts: List<Text> = ["d/a/b", "d/m"]
 
+// Every path at which a folder shows.
+fn paths_of(folder: Str) -> List<Text> {
+  for mount in mounts {
+    if folder.strip_prefix(mount) is some(below) { return mounts.map(each => "{each}{below}") }
+  }
+
+  [folder]
+}
+
 fn chosen_in(found: Scan, limit: Size) -> List<Shortcut> {
   search.choose(found.drive, usual, found.wants, limit)
 }
@@ -121,7 +130,9 @@ test "a shortcut isn't put where it would be broken by its folder's other path" 
     found = scan("d", rows, false)
     for shortcut in chosen_in(found, 5) {
       target = links.target_for(found.drive, shortcut)
-      expect mounts.all(mount => io.exists(system.any_path("{mount}/{target}")))
+      for folder in paths_of("d/{found.drive.places[shortcut.folder].path}") {
+        expect io.exists(system.any_path("{folder}/{target}"))
+      }
     }
   }
 }
@@ -170,10 +181,17 @@ test "by every path of the drive, names lead where the disk says, and so would t
 
     // A shortcut that showed in both would be two, of which the search has checked one.
     for shortcut in chosen_in(found, 5) {
-      folder = "d/{found.drive.places[shortcut.folder].path}"
-      expect not mounts.any(mount => folder.starts_with(mount))
+      expect paths_of("d/{found.drive.places[shortcut.folder].path}").size == 1
     }
   }
+}
+
+test "on a disk that ignores case, a second spelling doesn't make one folder into two" {
+  make_files(["d/a/b/sheet"])
+  var scanner = Scanner { found: scan_for([]), shows_hidden: false }
+  listed = scanner.folder_at(existing("d/a/b"), "a/b", "a/b")
+  expect scanner.folder_at(existing("d/a/b"), "A/B", "link") == listed
+  expect scanner.found.drive.places[listed].takes_shortcuts
 }
 
 test "a link to a file that nobody wants is only a name" {
