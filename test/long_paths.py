@@ -1,0 +1,35 @@
+#!/usr/bin/env python3
+"""Near Linux's limit on a path, each proposed shortcut can still be made and opened."""
+import os
+import subprocess
+
+
+def path_of(start, size, name_size):
+    """A path of `size` bytes, in names of about `name_size`."""
+    rest = ("/" + "n" * name_size) * size
+    return (start + rest)[: size - 1] + "n"
+
+
+def check(top, host_size, host_name_size, target_size, file_name_size):
+    """The only route goes from a busy top to a quiet folder, the host, and on by a link. Returns
+    whether a shortcut was put in the host."""
+    top = os.path.abspath(top)
+    host = path_of(f"{top}/.host", host_size, host_name_size)
+    ending = f"/a/b/{'f' * file_name_size}"
+    start = path_of(f"{top}/.far", target_size - len(ending), 200)
+    subprocess.run(["mkdir", "-p", host, f"{start}/a/b"], check=True)
+    for file in f"{top}/busy", start + ending:
+        open(file, "w").close()
+    os.symlink(host, f"{top}/in")
+    os.symlink(start, f"{host}/l")
+
+    rows = f"file,frequency\nbusy,1000\n{start}{ending},1\n"
+    script = subprocess.check_output([os.environ["PROGRAM"], top, "-", "--script"], input=rows.encode())
+    subprocess.run(["sh"], input=script, check=True)
+    made = [name for name in os.listdir(host) if name != "l"]
+    assert all(os.path.samefile(f"{host}/{name}", start + ending) for name in made)
+    return bool(made)
+
+
+check("long link", host_size=4_000, host_name_size=200, target_size=1_000, file_name_size=200)
+assert check("long target", host_size=1_000, host_name_size=1, target_size=4_000, file_name_size=5)
