@@ -1,7 +1,12 @@
 #!/usr/bin/env python3
 """Near Linux's limit on a path, each proposed shortcut can still be made and opened."""
 import os
+import random
 import subprocess
+
+# Linux allows 4,095 bytes, but Stet refuses the last two, and the report says so.
+MAX_PATH = 4_093
+MAX_HOST = MAX_PATH - 1 - 255  # The longest name still fits in a folder with this path.
 
 
 def path_of(start, size, name_size):
@@ -24,7 +29,8 @@ def check(top, host_size, host_name_size, target_size, file_name_size):
     os.symlink(start, f"{host}/l")
 
     rows = f"file,frequency\nbusy,1000\n{start}{ending},1\n"
-    script = subprocess.check_output([os.environ["PROGRAM"], top, "-", "--script"], input=rows.encode())
+    command = [os.environ["PROGRAM"], top, "-", "--script"]
+    script = subprocess.check_output(command, input=rows.encode())
     subprocess.run(["sh"], input=script, check=True)
     made = [name for name in os.listdir(host) if name != "l"]
     assert all(os.path.samefile(f"{host}/{name}", start + ending) for name in made)
@@ -33,3 +39,11 @@ def check(top, host_size, host_name_size, target_size, file_name_size):
 
 check("long link", host_size=4_000, host_name_size=200, target_size=1_000, file_name_size=200)
 assert check("long target", host_size=1_000, host_name_size=1, target_size=4_000, file_name_size=5)
+
+rng = random.Random(1)
+for n in range(40):
+    host_size = rng.choice([rng.randrange(500, MAX_HOST), MAX_HOST, rng.randrange(MAX_HOST, 4_092)])
+    host_name_size = rng.choice([9, 30, 200])
+    target_size = rng.choice([rng.randrange(1_000, MAX_PATH), MAX_PATH])
+    is_made = check(f"drive {n}", host_size, host_name_size, target_size, rng.choice([1, 100, 255]))
+    assert is_made or host_size > MAX_HOST, n
