@@ -40,11 +40,11 @@ SPEC.md is a brief, so these were decided here. The owner may want them otherwis
 - A shortcut may lead to a file or a folder outside the drive, but is never put outside it.
 - A folder that the survey meets at two real paths, as by a bind mount, is surveyed at each. No
   shortcut is put in it or below it, though one may lead there.
-- Other disks that are mounted inside the drive are surveyed. Anything whose path is longer than
-  Linux allows (4,095 bytes) is listed as not surveyed.
+- Other disks that are mounted inside the drive are surveyed. Anything whose path is over 4,093
+  bytes is listed as not surveyed, and no shortcut is put in a folder whose path is within 256 of that.
 - A shortcut is called "Shortcut to NAME". It gets a number if that name is taken in any case, or if
   a broken link mentions it, even by way of broken links outside the drive. Its target is relative,
-  unless it's outside the drive.
+  unless it's outside the drive or would be too long.
 - A shortcut to a folder needs every folder below it to be readable, but not every file.
 - A folder needn't be writable by whoever runs the survey to be proposed for a shortcut.
 - Rarely, shortcuts only pay together. Then the first is shown with a saving of zero or less, and a

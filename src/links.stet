@@ -2,7 +2,11 @@
 import unicode
 import ./drives { Drive, Shortcut }
 
-const max_name_bytes = 255  // Linux's NAME_MAX
+const max_name_bytes = 255   // Linux's NAME_MAX
+const max_path_bytes = 4093  // the most that Stet's file calls take, and two under Linux's limit
+
+// Whether a shortcut of any name could be opened in the folder with this absolute path.
+pub fn has_room(folder: Str) -> Bool { folder.size + "/".size + max_name_bytes <= max_path_bytes }
 
 // Returns a name that's free in the shortcut's folder, even on a disk that ignores case.
 //
@@ -26,16 +30,17 @@ pub fn name_for(drive: Drive, shortcut: Shortcut, broken_targets: [Text]) -> Tex
   }
 }
 
-// Returns the link's target. Inside the drive it's relative, so that it works wherever the drive is
-// mounted. Both paths are real ones, so each `..` leads where it seems to.
-pub fn target_for(drive: Drive, shortcut: Shortcut) -> Text {
+// Returns the link's target. Inside the drive it's relative if that fits, so that it works wherever
+// the drive is mounted. Both paths are real ones, so each `..` leads where it seems to.
+pub fn target_for(root: Str, drive: Drive, shortcut: Shortcut) -> Text {
   target = drive.places[shortcut.target].path
   if drives.is_outside(target) { return target }
   from = names_in(drive.places[shortcut.folder].path)
   to = names_in(target)
   var shared = 0
   while shared < min(from.size, to.size) and from[shared] == to[shared] { shared += 1 }
-  (List<Text>.filled(from.size - shared, "..") + to[shared..]).join("/")
+  relative = (List<Text>.filled(from.size - shared, "..") + to[shared..]).join("/")
+  if relative.size <= max_path_bytes { relative } else { drives.join(root, target) }
 }
 
 fn names_in(path: Str) -> List<Text> {

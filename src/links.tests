@@ -32,11 +32,11 @@ test "a long name fits the disk, and keeps its extension" {
 
 test "a target is relative to the link's folder" {
   var drive = drive_of(["a/b/c/plan.ods", "a/bb/x/other"])
-  expect target_for(drive, shortcut(drive, "", "a/b/c")) == "a/b/c"
-  expect target_for(drive, shortcut(drive, "a", "a/b/c/plan.ods")) == "b/c/plan.ods"
-  expect target_for(drive, shortcut(drive, "a/bb/x", "a/b/c")) == "../../b/c"
-  expect target_for(drive, shortcut(drive, "a/b/c", "a")) == "../.."
+  expect target_for("/d", drive, shortcut(drive, "", "a/b/c")) == "a/b/c"
+  expect target_for("/d", drive, shortcut(drive, "a", "a/b/c/plan.ods")) == "b/c/plan.ods"
+  expect target_for("/d", drive, shortcut(drive, "a/bb/x", "a/b/c")) == "../../b/c"
+  expect target_for("/d", drive, shortcut(drive, "a/b/c", "a")) == "../.."
 
   drive.places.push(drives.Place { kind: :file, path: "/mnt/rates.ods" })
-  expect target_for(drive, shortcut(drive, "a", "/mnt/rates.ods")) == "/mnt/rates.ods"
+  expect target_for("/d", drive, shortcut(drive, "a", "/mnt/rates.ods")) == "/mnt/rates.ods"
 }

@@ -8,6 +8,7 @@ import system { FsError }
 import unicode
 import unix { FileInfo, Metadata }
 import ./drives { Drive, Place, PlaceId, Way, top }
+import ./links
 import ./surveys { Want }
 import ./wanted { Row }
 
@@ -172,7 +173,7 @@ fn Scanner.folder_at(edit self, metadata: Metadata, real_path: Str, met_at: Str)
 
   // A shortcut in a folder that's mounted twice would show at both paths, and be right for one.
   for twin in twins { @found.drive.places[twin].takes_shortcuts = false }
-  takes_shortcuts = twins.is_empty() and not is_outside
+  takes_shortcuts = twins.is_empty() and not is_outside and links.has_room(@absolute(real_path))
   id = @add_place(Place { kind: :folder, path: real_path, takes_shortcuts })
   @folders[identity(metadata)] = twins + [id]
   id

@@ -1,7 +1,6 @@
 import system { FakeDisk }
 import unix { FileControl }
 import ./drives { Shortcut }
-import ./links
 import ./samples { usual }
 import ./search
 
@@ -129,7 +128,7 @@ test "a shortcut isn't put where it would be broken by its folder's other path" 
     rows = [Row { file: "busy", frequency: 100 }, Row { file: "a/b/p/q/sheet", frequency: 1 }]
     found = scan("d", rows, false)
     for shortcut in chosen_in(found, 5) {
-      target = links.target_for(found.drive, shortcut)
+      target = links.target_for(found.root, found.drive, shortcut)
       for folder in paths_of("d/{found.drive.places[shortcut.folder].path}") {
         expect io.exists(system.any_path("{folder}/{target}"))
       }

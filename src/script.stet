@@ -9,7 +9,7 @@ import ./plans { Plan }
 pub fn bytes(root: Str, plan: Plan) -> List<u8> {
   var script = "#!/bin/sh\nset -e\ncd {shlex.quote(root)}\n"
   for proposal in plan.proposals {
-    target = links.target_for(plan.drive, proposal.shortcut)
+    target = links.target_for(root, plan.drive, proposal.shortcut)
     link = drives.join(plan.drive.places[proposal.shortcut.folder].path, proposal.name)
 
     // Without -T, a second run would put a link inside the folder that the first run's leads to.
