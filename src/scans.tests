@@ -178,6 +178,11 @@ test "by every path of the drive, names lead where the disk says, and so would t
     found = scan("d", rows, false)
     expect_scan_agrees(found, "d", top)
 
+    for place in found.drive.places {
+      if place.kind is not :folder { continue }
+      expect place.takes_shortcuts == (paths_of("d/{place.path}").size == 1)
+    }
+
     // A shortcut that showed in both would be two, of which the search has checked one.
     for shortcut in chosen_in(found, 5) {
       expect paths_of("d/{found.drive.places[shortcut.folder].path}").size == 1
@@ -231,6 +236,14 @@ test "a broken link is followed through the broken links outside the drive" {
   found = scan_for([])
   expect found.broken_links.map(link => copy link.path) == ["a/back"] and found.unseen.is_empty()
   expect found.broken_targets == ["../../desk//x", "home/ann/old/", "/here/d/Shortcut to a"]
+}
+
+test "so is one in a folder outside the drive that's on the way to a wanted file" {
+  make_files(["d/readme", "d2/rates"])
+  make_link("d/shared", "../d2")
+  make_link("d2/back", "../relay")
+  make_link("relay", "d/Shortcut to d2")
+  expect scan_for(["shared/rates"]).broken_targets == ["../relay", "d/Shortcut to d2"]
 }
 
 test "wanted files that can't be priced are left out, with the reason" {

@@ -84,6 +84,22 @@ fn expect_none_to_spare(sample: Sample, limit: Size) {
   }
 }
 
+test "no one shortcut that's swapped in or added would lower the total" (
+  sample: Sample,
+  limit: samples.Small,
+) {
+  (drive, prices, wants) = sample.parts()
+  chosen = choose(drive, prices, wants, limit % 4)
+  total = model_total(model_with(drive, chosen), prices, wants)
+  var rests = chosen.map(dropped => chosen.filter(each => each != dropped))
+  if chosen.size < limit % 4 { rests.push(chosen) }
+  for next in candidates.allowed(drive, prices, wants) {
+    for rest in rests {
+      expect model_total(model_with(drive, copy rest + [next]), prices, wants) >= total
+    }
+  }
+}
+
 test "each offer is the best that trying every allowed shortcut finds" (sample: Sample) {
   (drive, prices, wants) = sample.parts()
   search = Search(drive, prices, wants)
