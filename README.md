@@ -62,7 +62,7 @@ To make the shortcuts, read the script, and have someone who may change the driv
     sh make-shortcuts.sh
 
 The exit code is 0 if every wanted file was priced, 1 if the report had to leave some out, 2 if the
-options, the list or the drive can't be used, and 3 if output was lost.
+options, the list or the drive can't be used, and 3 if output was lost. A closed pipe ends it with 141.
 
 ## How it chooses
 
@@ -96,16 +96,17 @@ Proved:
 - The search chooses only safe shortcuts. With all of them in place, nobody who takes one can browse
   back to its folder, even by hidden names, or on to anything that the scan couldn't look into. The
   program still checks this on every run, and that check is proved never to stop it.
-- The search chooses no more shortcuts than the limit.
+- The search chooses no more shortcuts than the limit, and none in a folder that the scan ruled out.
 - The program changes no file, and starts no other program.
 
 Only tested:
 - That the shortcuts are worth having, since a search that chose none would pass the proofs. Every
-  safe one along today's routes is considered, each choice is the best at its turn, and none could be
-  spared. These are compared with a slow model on generated drives.
-- The scan itself: resolving links, noticing broken ones, telling places apart and finding what's
-  readable. Permissions and second disks are tested only on a simulated disk, and bind mounts not
-  at all.
+  safe one along today's routes is considered, each choice is the best at its turn, and no one
+  shortcut could be spared or swapped for a better one. These are compared with a slow model on
+  generated drives.
+- The scan itself: resolving links, noticing broken ones, telling places apart, finding what's
+  readable, and ruling out folders that are outside the drive, mounted twice or too deep for a
+  shortcut. Second disks, bind mounts and disks that ignore case are only simulated.
 - Reading the options and the list, and writing the report and the script.
 - Naming the shortcuts. The proofs take a new link to change nothing else, so they rely on its name
   being free, and on its not bringing a broken link back to life.
