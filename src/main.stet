@@ -52,7 +52,7 @@ fn run(options: Options) -> u8 {
   output = if options.script {
     script.bytes(scan.root, plan)
   } else {
-    report.text(scan, prices, plan).into_bytes()
+    report.text(options.drive.text(), scan, prices, plan).into_bytes()
   }
 
   io.with_stdout(add => add(output)) catch e {

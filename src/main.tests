@@ -16,7 +16,7 @@ fn with_drive(scene: fn()) {
 test "the whole report" with scenarios {
   with_drive(() => {
     expected = """
-      Surveyed 5 folders and 0 links in /here/d
+      Surveyed 5 folders and 0 links in d
       Opening a folder costs 10, and scanning a name costs 1.
 
       Proposed shortcuts
@@ -45,6 +45,16 @@ test "the whole report" with scenarios {
       """
     expect run_command("d wanted.csv") == CommandResult { stdout: expected }
     expect run_command("d -", input: list) == CommandResult { stdout: expected }
+  })
+}
+
+test "the report names the drive as it was typed, and the script by its real path" with scenarios {
+  with_drive(() => {
+    for typed in ["d/", "./d", "d//HR/..", "/here/d"] {
+      expect run_command("{typed} wanted.csv").stdout
+        .starts_with("Surveyed 5 folders and 0 links in {typed}\n")
+      expect run_command("{typed} wanted.csv --script").stdout.contains("\ncd /here/d\n")
+    }
   })
 }
 

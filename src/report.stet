@@ -6,8 +6,9 @@ import ./routes { Prices }
 import ./scans { Gap, Scan }
 import ./surveys { Route, Want, effort }
 
-pub fn text(scan: Scan, prices: Prices, plan: Plan) -> Text {
-  var lines = summary(scan, prices)
+// `drive_name` is DRIVE as it was typed, which unlike its real path can be the same on any machine.
+pub fn text(drive_name: Str, scan: Scan, prices: Prices, plan: Plan) -> Text {
+  var lines = summary(drive_name, scan, prices)
   add_section(edit lines, "Proposed shortcuts", proposal_lines(plan))
   add_section(edit lines, "Routes, with links in [brackets]", route_lines(scan, plan))
   add_section(edit lines, "Total effort", total_lines(plan))
@@ -21,10 +22,10 @@ pub fn text(scan: Scan, prices: Prices, plan: Plan) -> Text {
   lines.map(line => "{printf.replace_control_chars(line)}\n").join("")
 }
 
-fn summary(scan: Scan, prices: Prices) -> List<Text> {
+fn summary(drive_name: Str, scan: Scan, prices: Prices) -> List<Text> {
   folders = scan.drive.places.count(place => place.kind is :folder)
   [
-    "Surveyed {counted(folders, "folder")} and {counted(scan.link_count, "link")} in {scan.root}",
+    "Surveyed {counted(folders, "folder")} and {counted(scan.link_count, "link")} in {drive_name}",
     "Opening a folder costs {prices.folder}, and scanning a name costs {prices.name}.",
   ]
 }

@@ -39,6 +39,7 @@ expect_text out 'Team/everything: it leads to a folder outside the drive'
 ln -s drive alias
 echo 'pipe,1' >> wanted.csv
 expect_exit 1 "$PROGRAM" alias/ wanted.csv
+expect_text out 'links in alias/'
 expect_text out '3 folders, 9 names: 39 x 40 = 1,560'
 expect_text out "pipe: it isn't a regular file"
 
