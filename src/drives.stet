@@ -5,7 +5,7 @@ import graph { Graph }
 // A position in `Drive.places`.
 pub type PlaceId = Size
 
-// Every route starts in the drive's top folder.
+// The drive's top folder.
 pub const top: PlaceId = 0
 
 pub type Kind =
@@ -33,7 +33,10 @@ pub data Place {
   takes_shortcuts: Bool = true,  // whether a shortcut may be put here
 }
 
-pub data Drive { places: List<Place> }
+pub data Drive {
+  places: List<Place>,
+  starts: List<PlaceId> = [top],  // the folders that people can open directly
+}
 
 // The ways that people can see.
 pub fn Drive.browsing_graph(self) -> Graph {
@@ -61,6 +64,7 @@ pub spec fn are_well_placed(drive: Drive, shortcuts: [Shortcut]) -> Bool {
 // its target. All else is the same.
 pub spec fn adds_only(before: Drive, after: Drive, shortcut: Shortcut, name: Text) -> Bool {
   after.places.size == before.places.size
+    and after.starts == before.starts
     and shortcut.folder < before.places.size
     and every id, was in before.places {
       now = after.places[id]

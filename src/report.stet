@@ -1,6 +1,6 @@
 // Words the survey for people. Names come from the drive, so every line is made safe to print.
 import printf
-import ./drives { Drive }
+import ./drives { Drive, top }
 import ./plans { Plan }
 import ./routes { Prices }
 import ./scans { Gap, Scan }
@@ -85,9 +85,11 @@ fn add_route(edit lines: List<Text>, label: Str, drive: Drive, want: Want, route
     if way.is_link { "[{way.name}]" } else { way.name }
   })
 
+  start = route.steps[0].folder
+  from = if start == top { "" } else { "from {drive.places[start].path}: " }
   counts = "{counted(route.steps.size, "folder")}, {counted(route.names_scanned, "name")}"
   product = "{number(route.cost)} x {number(want.frequency)}"
-  lines.push("  {label.pad_end(6)}  {choices.join(" > ")}")
+  lines.push("  {label.pad_end(6)}  {from}{choices.join(" > ")}")
   lines.push("          {counts}: {product} = {number(effort(route.cost, want.frequency))}")
 }
 

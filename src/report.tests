@@ -19,3 +19,13 @@ test "so does one that only breaks even" {
     "          It only pays together with those below.",
   ]
 }
+
+test "a route names its start, unless that's the top" {
+  var drive = drive_of(["a/b/c/sheet", "near"])
+  drive.starts.push(samples.id_of(drive, "a/b"))
+  wants = [want(drive, "a/b/c/sheet", 1), want(drive, "near", 1)]
+  plan = plans.plan(drive, usual, wants, [], [])
+  expect route_lines(Scan { root: "/d", drive, wants }, plan)
+      .filter(line => line.contains("before"))
+    == ["  before  from a/b: c > sheet", "  before  near"]
+}

@@ -1,7 +1,7 @@
 // Prices browsing, and finds the cheapest route to each place.
 part proofs/routes
 
-import ./drives { Drive, Place, PlaceId, Way, top }
+import ./drives { Drive, Place, PlaceId, Way }
 
 // The effort of opening one folder, and of scanning one name.
 pub data Prices { folder: u16, name: u16 }
@@ -28,18 +28,26 @@ spec fn leads_to(drive: Drive, step: Step, place: Int) -> Bool {
     and not way.is_hidden
 }
 
-// Someone who starts at the top and chooses these names, all of which they can see, gets to
-// `place`.
+// Someone who opens one of the drive's starts and chooses these names, all of which they can see,
+// gets to `place`.
 pub spec fn can_follow(drive: Drive, steps: [Step], place: Int) -> Bool {
-  if steps.is_empty() { return place == top }
-  steps[0].folder == top
+  if steps.is_empty() { return is_among(drive.starts, place) }
+  is_among(drive.starts, steps[0].folder)
     and leads_to(drive, steps[steps.size - 1], place)
     and every i in 1..steps.size { leads_to(drive, steps[i - 1], steps[i].folder) }
 }
 
-pub spec fn are_real(drive: Drive, start: Int, arrivals: Arrivals) -> Bool {
+spec fn is_among(starts: [PlaceId], place: Int) -> Bool {
+  any start in starts { start == place }
+}
+
+pub spec fn are_real(drive: Drive, starts: [PlaceId], arrivals: Arrivals) -> Bool {
   every place, arrival in arrivals {
-    if arrival.last_step is some(step) { leads_to(drive, step, place) } else { place == start }
+    if arrival.last_step is some(step) {
+      leads_to(drive, step, place)
+    } else {
+      is_among(starts, place)
+    }
   }
 }
 
@@ -66,27 +74,34 @@ pub spec fn arrives_within(arrivals: Arrivals, place: PlaceId, cost: Int) -> Boo
   arrivals.get(place) is some(arrival) and arrival.cost <= cost
 }
 
-// Finds the cheapest arrival at each place that can be browsed to from `start`, by Dijkstra's
+spec fn are_free(arrivals: Arrivals, starts: [PlaceId]) -> Bool {
+  every start in starts { arrives_within(arrivals, start, 0) }
+}
+
+// Finds the cheapest arrival at each place that can be browsed to from `starts`, by Dijkstra's
 // method. It drops any arrival whose place and cost `is_useful` refuses, and takes time in
 // proportion to the places that it keeps.
 pub fn explore_from(
   drive: Drive,
   prices: Prices,
-  start: PlaceId,
+  starts: [PlaceId],
   is_useful: fn(PlaceId, Int) -> Bool,
 ) -> Arrivals {
-  claim are_real(drive, start, result) and are_paid_for(drive, prices, result)
-  claim arrives_within(result, start, 0)
+  claim are_real(drive, starts, result) and are_paid_for(drive, prices, result)
+  claim are_free(result, starts)
 
   spec keeps_all = every place: PlaceId, cost: Int { is_useful(place, cost) returns true }
   claim if keeps_all { are_all_explored(drive, prices, result) }
 
   var arrivals = Arrivals(), waiting = Heap<(Int, PlaceId)>()
-  arrivals[start] = Arrival { cost: 0 }
-  waiting.push((0, start), (a, b) => a < b)
+  for start in starts {
+    arrivals[start] = Arrival { cost: 0 }
+    waiting.push((0, start), (a, b) => a < b)
+  }
+
   while waiting.pop((a, b) => a < b) is some((cost, folder)) {
-    invariant are_real(drive, start, arrivals) and are_paid_for(drive, prices, arrivals)
-    invariant arrives_within(arrivals, start, 0)
+    invariant are_real(drive, starts, arrivals) and are_paid_for(drive, prices, arrivals)
+    invariant are_free(arrivals, starts)
     invariant every entry in waiting.items() { arrives_within(arrivals, entry.1, entry.0) }
     invariant if keeps_all {
       every place, arrival in arrivals {
@@ -98,8 +113,8 @@ pub fn explore_from(
     if cost > cost_of(arrivals, folder) { continue }
     onward = cost + prices.of_visit(drive.places[folder])
     for position, way in drive.places[folder].ways {
-      invariant are_real(drive, start, arrivals) and are_paid_for(drive, prices, arrivals)
-      invariant arrives_within(arrivals, start, 0) and arrivals.get(folder)?.cost == cost
+      invariant are_real(drive, starts, arrivals) and are_paid_for(drive, prices, arrivals)
+      invariant are_free(arrivals, starts) and arrivals.get(folder)?.cost == cost
       invariant every entry in waiting.items() { arrives_within(arrivals, entry.1, entry.0) }
       invariant if keeps_all {
         every place, arrival in arrivals {
@@ -126,14 +141,14 @@ pub fn explore_from(
 }
 
 pub fn explore(drive: Drive, prices: Prices) -> Arrivals {
-  claim are_real(drive, top, result) and are_paid_for(drive, prices, result)
+  claim are_real(drive, drive.starts, result) and are_paid_for(drive, prices, result)
   claim every place: PlaceId, steps: [Step] {
     if can_follow(drive, steps, place) {
       arrives_within(result, place, cost_along(drive, prices, steps))
     }
   }
 
-  arrivals = explore_from(drive, prices, top, (_, _) => true)
+  arrivals = explore_from(drive, prices, drive.starts, (_, _) => true)
   prove every place: PlaceId, steps: [Step] {
     if can_follow(drive, steps, place) {
       arrives_within(arrivals, place, cost_along(drive, prices, steps))
@@ -152,7 +167,7 @@ pub fn cost_of(arrivals: Arrivals, place: PlaceId) -> Int {
 // The steps of the cheapest route to a place that was reached.
 pub fn steps_to(arrivals: Arrivals, place: PlaceId) -> List<Step> {
   claim every drive: Drive {
-    if are_real(drive, top, arrivals) { can_follow(drive, result, place) }
+    if are_real(drive, drive.starts, arrivals) { can_follow(drive, result, place) }
   }
 
   claim arrivals.has(place)

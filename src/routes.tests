@@ -1,3 +1,4 @@
+import ./drives { top }
 import ./samples { Growth, crowd, drive_of, grown, id_of, link, model_costs, usual }
 
 fn cost_to(drive: Drive, path: Str) -> Int { cost_of(explore(drive, usual), id_of(drive, path)) }
@@ -24,6 +25,15 @@ test "more folders can be cheaper than one crowded folder" {
   expect steps.map(step => copy step.way_in(drive).name).join(" ") == "a b link"
 }
 
+test "a route begins at whichever start is cheapest, and pays for that folder too" {
+  var drive = drive_of(["a/b/one", "a/b/two"])
+  crowd(edit drive, "a/b", 100)
+  link(edit drive, "", "a/b/two")
+  drive.starts = [top, id_of(drive, "a/b")]
+  expect cost_to(drive, "a/b/one") == 10 + 102
+  expect cost_to(drive, "a/b/two") == 10 + 2
+}
+
 test "a loop of links that costs nothing doesn't trap the search" {
   var drive = drive_of(["a/b/sheet"])
   link(edit drive, "a/b", "")
@@ -35,15 +45,19 @@ test "a loop of links that costs nothing doesn't trap the search" {
 test "each route can be followed, and costs the model's least" (
   growths: List<Growth>,
   prices: Prices,
+  starts: List<u8>?,
 ) {
-  drive = grown(growths)
+  var drive = grown(growths)
+  if starts is some(picks) { drive.starts += samples.picked_folders(drive, picks) }
   arrivals = explore(drive, prices)
   for place, least in model_costs(drive, prices) {
     expect arrivals.get(place)?.cost == least
     if least is none { continue }
 
-    var at = top, paid = 0
-    for step in steps_to(arrivals, place) {
+    steps = steps_to(arrivals, place)
+    var at = steps.first()?.folder else place, paid = 0
+    expect drive.starts.has(at)
+    for step in steps {
       expect step.folder == at and not step.way_in(drive).is_hidden
       paid += prices.folder + drive.places[at].shown_names * prices.name
       at = step.way_in(drive).to

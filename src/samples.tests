@@ -84,10 +84,15 @@ fn grow(edit drive: Drive, pick: u8, kind: Kind, names: u8) {
   drive.places[id].shown_names = names
 }
 
+// Picks a few of a generated drive's folders.
+pub fn picked_folders(drive: Drive, picks: [u8]) -> List<PlaceId> {
+  picks.first_items(3).map(pick => id_of(drive, picked_folder(drive, pick)))
+}
+
 // The least cost of getting to each place, found by trying every way until nothing gets cheaper.
 pub fn model_costs(drive: Drive, prices: Prices) -> List<Int?> {
   var costs = List<Int?>.filled(drive.places.size, none), is_settled = false
-  costs[0] = 0
+  for start in drive.starts { costs[start] = 0 }
   while not is_settled {
     is_settled = true
     for id, place in drive.places {
@@ -161,13 +166,19 @@ pub data Sample {
   folder_price: Small,
   name_price: Small,
   needs: List<Small>,
+  team: Team? = none,
 }
+
+// The folders that the options name.
+pub data Team { starts: List<u8> }
 
 pub type Small = u8 where it <= 12
 
 pub fn Sample.parts(self) -> (Drive, Prices, List<Want>) {
   start: List<Growth> = [:deeper(3), :file(0), :deeper(9), :deeper(0), :two_files(0)]
-  drive = grown(start + @growths.first_items(25))
+  var drive = grown(start + @growths.first_items(25))
+  if @team is some(team) { drive.starts += picked_folders(drive, team.starts) }
+
   wants = wants_in(drive, @needs.map(need => u32(need)))
   (drive, Prices { folder: @folder_price, name: @name_price }, wants)
 }

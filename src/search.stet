@@ -103,7 +103,7 @@ fn Search.new(drive: Drive, prices: Prices, wants: [Want]) -> Search {
   var frequencies = Map<PlaceId, Int>()
   for want in wants { frequencies.get_or_insert(want.place, 0) += want.frequency }
   allowed = candidates.allowed(drive, prices, wants)
-  Search { drive: Drive { places }, prices, frequencies, allowed }
+  Search { drive: Drive { places, starts: drive.starts }, prices, frequencies, allowed }
 }
 
 // Returns the shortcut that lowers the total the most once `chosen` are there, if any lowers it.
@@ -157,10 +157,10 @@ fn Search.cost_through(self, drive: Drive, now: Arrivals, folder: PlaceId) -> In
 }
 
 // The wanted files that a shortcut to `target` could bring closer. It can't help with a place
-// that's no nearer to the target than to the top. Clutter doesn't change these costs, since an
+// that's no nearer to the target than to a start. Clutter doesn't change these costs, since an
 // allowed target never leads back to the shortcut's folder.
 fn Search.files_beyond(self, drive: Drive, now: Arrivals, target: PlaceId) -> List<Onward> {
-  arrivals = routes.explore_from(drive, @prices, target, (at, cost) => cost < cost_of(now, at))
+  arrivals = routes.explore_from(drive, @prices, [target], (at, cost) => cost < cost_of(now, at))
   arrivals.filter_map((file, arrival) => Onward {
     file,
     frequency: try @frequencies.get(file),

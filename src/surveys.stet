@@ -1,5 +1,5 @@
 // The cheapest route to every wanted file, and what they all add up to.
-import ./drives { Drive, PlaceId, top }
+import ./drives { Drive, PlaceId }
 import ./routes { Prices, Step }
 
 // A wanted file that can be browsed to. `name` is how the user's list spells it.

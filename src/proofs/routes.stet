@@ -27,7 +27,7 @@ proof fn none_is_cheaper(
   steps: [Step],
   place: PlaceId,
 ) {
-  require arrives_within(arrivals, top, 0), are_all_explored(drive, prices, arrivals)
+  require are_free(arrivals, drive.starts), are_all_explored(drive, prices, arrivals)
   require can_follow(drive, steps, place)
   claim arrives_within(arrivals, place, cost_along(drive, prices, steps))
 
