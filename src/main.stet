@@ -18,11 +18,14 @@ data Options {
   limit: Size = 5,        // the most shortcuts to propose
   folder_cost: u16 = 10,  // the effort of opening a folder
   name_cost: u16 = 1,     // the effort of scanning a name
+  start: List<Text>,      // a folder that staff can open directly
   hidden: Bool,           // people see the names that start with a dot
   script: Bool,           // print a shell script that makes the shortcuts, in place of the report
 }
 
-Options is cli.Cli { drive as "DRIVE", wanted as "WANTED", limit as "-n --limit" }
+Options is cli.Cli {
+  drive as "DRIVE", wanted as "WANTED", limit as "-n --limit", start as "--start FOLDER"
+}
 
 data Failure { exit_code: u8, message: Text }
 
@@ -42,8 +45,14 @@ fn read_wanted(file: cli.FileOrDash) -> List<wanted.Row> {
 
 fn run(options: Options) -> u8 {
   rows = read_wanted(options.wanted)
-  scan = scans.scan(options.drive.path(), rows, options.hidden) catch e {
-    fail Failure { exit_code: bad_input, message: "can't read the drive: {e}" }
+  folders = scans.Folders { starts: options.start }
+  scan = scans.scan(options.drive.path(), rows, options.hidden, folders) catch e {
+    message = match e {
+      io.Error(failure) => "can't read the drive: {failure}"
+      scans.BadFolder(folder) => folder.message
+    }
+
+    fail Failure { exit_code: bad_input, message }
   }
 
   prices = Prices { folder: options.folder_cost, name: options.name_cost }

@@ -211,3 +211,104 @@ test "a reader that goes away ends the tool with 141" with scenarios {
     expect process.wait_for_exit(1m) == 141
   })
 }
+
+const office: List<Text> = [
+  "Finance/Budget/2027/Operating/Final/plan.ods",
+  "Finance/Budget Old/2020/Signed/old.ods",
+  "HR/Payroll/Tables/pay.ods",
+  "Finance/Budget/memo.txt",
+  "Finance/policy.txt",
+  "Finance/forms.txt",
+  "readme.txt",
+]
+
+fn with_files(files: [Text], rows: [Text], scene: fn()) {
+  scenarios.run(main, autostart: false, () => {
+    write_file("wanted.csv", "file,frequency\n{rows.join("\n")}\n")
+    for file in files { write_file("drive/{file}", "") }
+    scene()
+  })
+}
+
+test "routes begin at the cheapest start, which may give a hidden file its only one"
+    with scenarios {
+  files: List<Text> = office + [".team/Drafts/draft.ods"]
+  rows: List<Text> = [
+    "Finance/Budget/2027/Operating/Final/plan.ods,40", "HR/Payroll/Tables/pay.ods,10",
+    ".team/Drafts/draft.ods,2",
+  ]
+  with_files(files, rows, () => {
+    expected = """
+      Surveyed 14 folders and 0 links in drive
+      Opening a folder costs 10, and scanning a name costs 1.
+      Routes may also start in .team
+      Routes may also start in Finance/Budget
+
+      Proposed shortcuts
+        none
+
+      Routes, with links in [brackets]
+        Finance/Budget/2027/Operating/Final/plan.ods, needed 40 times
+          before  from Finance/Budget: 2027 > Operating > Final > plan.ods
+                  4 folders, 5 names: 45 x 40 = 1,800
+          after   from Finance/Budget: 2027 > Operating > Final > plan.ods
+                  4 folders, 5 names: 45 x 40 = 1,800
+        HR/Payroll/Tables/pay.ods, needed 10 times
+          before  HR > Payroll > Tables > pay.ods
+                  4 folders, 6 names: 46 x 10 = 460
+          after   HR > Payroll > Tables > pay.ods
+                  4 folders, 6 names: 46 x 10 = 460
+        .team/Drafts/draft.ods, needed 2 times
+          before  from .team: Drafts > draft.ods
+                  2 folders, 2 names: 22 x 2 = 44
+          after   from .team: Drafts > draft.ods
+                  2 folders, 2 names: 22 x 2 = 44
+
+      Total effort
+        before  2,304
+        after   2,304
+        saved       0
+
+      """
+    expect run_command(
+      "-n 0 --start Finance/Budget --start .team --start HR/../Finance/Budget drive wanted.csv"
+    ) == CommandResult { stdout: expected }
+  })
+}
+
+test "a folder is reported once by its real path, with the top first" with scenarios {
+  with_drive(() => {
+    write_file("d/-old/notes", "")
+    write_file("d/hr/notes", "")
+    report = run_command("d wanted.csv --start hr --start HR --start . --start=-old").stdout
+    expect report.lines()[2..7] == [
+      "Routes may also start in the top folder",
+      "Routes may also start in -old",
+      "Routes may also start in HR",
+      "Routes may also start in hr",
+      "",
+    ]
+
+    expect report.contains("before  Finance > 2027 > Budget > plan.ods\n")
+    others =
+      "--start ./-old/ --start /here/d --start /here/d/HR --start HR/.. --start hr --start hr"
+    expect run_command("d wanted.csv {others}").stdout == report
+  })
+}
+
+test "a folder that can't be used is refused, as it was typed" with scenarios {
+  with_drive(() => {
+    write_file("d2/notes", "")
+    option = "--start"
+    for (typed, reason) in [
+      ("./Finance//Budgte", "no such file or folder"),
+      ("HR/leave.ods", "it isn't a folder"),
+      ("../d2", "it's outside the drive"),
+      ("/here", "it's outside the drive"),
+    ] {
+      expect run_command("d wanted.csv {option} {typed}") == refusal("{option} {typed}: {reason}")
+    }
+
+    expect run_command("d wanted.csv {option} ''") == refusal("{option} \"\": no folder is named")
+  })
+}

@@ -24,10 +24,17 @@ pub fn text(drive_name: Str, scan: Scan, prices: Prices, plan: Plan) -> Text {
 
 fn summary(drive_name: Str, scan: Scan, prices: Prices) -> List<Text> {
   folders = scan.drive.places.count(place => place.kind is :folder)
-  [
+  var lines: List<Text> = [
     "Surveyed {counted(folders, "folder")} and {counted(scan.link_count, "link")} in {drive_name}",
     "Opening a folder costs {prices.folder}, and scanning a name costs {prices.name}.",
   ]
+
+  for path in scan.given.starts { lines.push("Routes may also start in {folder_name(path)}") }
+  lines
+}
+
+fn folder_name(path: Str) -> Text {
+  if path.is_empty() { "the top folder" } else { path }
 }
 
 // A section with nothing in it is left out.
@@ -46,7 +53,7 @@ fn proposal_lines(plan: Plan) -> List<Text> {
     gain = number(proposal.saving + proposal.clutter)
     clutter = number(proposal.clutter)
     lines.push("{position + 1}. {proposal.name}")
-    lines.push("   in     {if folder.is_empty() { "the top folder" } else { folder }}")
+    lines.push("   in     {folder_name(folder)}")
     lines.push("   to     {plan.drive.places[proposal.shortcut.target].path}")
     lines.push("   saves  {number(proposal.saving)} ({gain} gained, less {clutter} for clutter)")
     if proposal.saving <= 0 {

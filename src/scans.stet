@@ -2,6 +2,8 @@
 // device and inode, so no spelling of a path or hard link makes one look like two. A folder is a
 // place for each real path that it has, since `..` leads elsewhere from each path at which it's
 // mounted.
+part folders
+
 import file_details
 import io
 import system { FsError }
@@ -21,8 +23,9 @@ pub data Gap { path: Text, reason: Text }
 pub data Scan {
   root: Text,  // the real, absolute path of the top folder
   drive: Drive,
-  wants: List<Want> = [],    // in the list's order
-  left_out: List<Gap> = [],  // the rest of the list
+  given: Folders = Folders {},  // by their real paths, in the report's order
+  wants: List<Want> = [],       // in the list's order
+  left_out: List<Gap> = [],     // the rest of the list
   unseen: List<Gap> = [],
   broken_links: List<BrokenLink> = [],
   // The targets of those links, and of any broken links outside the drive that they go through.
@@ -47,11 +50,13 @@ type Scanner {
 // Why a wanted file can't be priced, where the system reports no error.
 type NotAFile {}
 
-// Fails only if the top folder can't be read.
-pub fn scan(folder: Path, rows: [Row], shows_hidden: Bool) -> Scan {
+// Fails only if the top folder can't be read, or one of the `typed` folders can't be used.
+pub fn scan(folder: Path, rows: [Row], shows_hidden: Bool, typed: Folders = Folders {}) -> Scan {
   root = io.real_path(folder)
   var scanner = Scanner { found: Scan { root, drive: Drive { places: [] } }, shows_hidden }
   _ = scanner.folder_at(existing(folder), "", "")
+  starts = scanner.find_folders("--start", typed.starts)
+  scanner.found.given = Folders { starts: paths_in(starts) }
 
   // The wanted files come first, so that the listings can recognize them by any of their names.
   for row in rows { scanner.add_want(row) }
@@ -65,6 +70,10 @@ pub fn scan(folder: Path, rows: [Row], shows_hidden: Bool) -> Scan {
     }
 
     next += 1
+  }
+
+  for start in starts {
+    scanner.found.drive.starts.push_unique(scanner.listed_place(start))
   }
 
   scanner.leave_out_unreachable()
@@ -225,8 +234,8 @@ fn Scanner.mark_unseen(edit self, folder: PlaceId, reason: Str) {
 }
 
 fn Scanner.leave_out_unreachable(edit self) {
-  // allow(slow-guard): the list that it checks has one item.
-  is_reached = @found.drive.browsing_graph().reached([top])
+  // allow(slow-guard): the list that it checks is short.
+  is_reached = @found.drive.browsing_graph().reached(@found.drive.starts.map(start => Int(start)))
   for want in @found.wants {
     if is_reached[want.place] { continue }
     @found.left_out.push(Gap { path: want.name, reason: "no route leads to it from the top" })

@@ -376,3 +376,46 @@ test "the top has to be a folder that can be read" {
   file_details.chmod("d", 0)
   expect scan_for([]) fails io.Error { reason: :denied, .. }
 }
+
+fn scan_with(typed: Folders, files: [Str] = []) -> Scan {
+  scan("d", files.map(file => Row { file, frequency: 1 }), false, typed)
+}
+
+test "a start means the real folder, whatever links its name goes through" {
+  make_files(["d/.team/a/sheet"])
+  make_link("d/.quick", ".team/a")
+  make_link("desk", "d/.team")
+  starts: List<Text> = [each(".quick", ".quick/../a", "/here/desk/a"), ".team/a"]
+  found = scan_with(Folders { starts }, [".team/a/sheet"])
+  expect found.given.starts == [".team/a"] and routes_in(found) == ["sheet 11"]
+}
+
+test "a start outside the drive is refused, even if the survey lists it" {
+  make_files(["d/readme", "d2/rates"])
+  make_link("d/shared", "../d2")
+  expect scan_with(Folders { starts: ["shared"] }, ["shared/rates"]) fails BadFolder {
+    message: "--start shared: it's outside the drive",
+  }
+}
+
+test "a start has to be a folder that the survey listed" {
+  make_files(["d/locked/open/sheet"])
+  file_details.chmod("d/locked", 0o100)
+  for typed in ["locked", "locked/open"] {
+    message = scan_with(Folders { starts: [typed] }).root catch BadFolder(e) { e.message }
+    expect message == "--start {typed}: the survey couldn't list it"
+  }
+
+  make_link("d/.past", "locked/open")
+  expect routes_in(scan_with(Folders { starts: ["locked/open"] }, ["locked/open/sheet"]))
+    == ["sheet 11"]
+}
+
+test "a start in a folder that's mounted twice is at the path that was given" {
+  make_files(["d/a/b/sheet", "d/m/sheet"])
+  path = each("a/b", "m")
+  with FileInfo = BindMount {} {
+    drive = scan_with(Folders { starts: [path] }).drive
+    expect drive.starts.map(start => copy drive.places[start].path) == ["", path]
+  }
+}

@@ -84,6 +84,13 @@ y'; do
 done
 [ -z "$(ls decoy)" ] && [ ! -e hacked ] || { echo "the script acted outside the drive"; exit 1; }
 
+# Folders are sorted by their bytes on the disk, even if those aren't UTF-8.
+mkdir -p "bytes/$(printf '\200')" bytes/é
+echo file,frequency > none.csv
+expect_exit 0 "$PROGRAM" bytes none.csv --start é --start "$(printf '\200')"
+sed -n 4p out > line
+expect_text line 'Routes may also start in é'
+
 # A script that was cut short doesn't pass for a whole one.
 expect_exit 3 sh -c '"$PROGRAM" traps traps.csv --script > /dev/full'
 expect_text err 'the output is incomplete'
