@@ -1,12 +1,21 @@
 // Finds the folders that the options name, and applies them to the scanned drive.
 part of scans
 
-pub data Folders { starts: List<Text> = [] }
+// What was given to --start, --in and --not-in.
+pub data Folders { starts: List<Text> = [], allowed: List<Text> = [], ruled_out: List<Text> = [] }
 
 pub data BadFolder { message: Text }
 
 // A folder that an option names. `path` is spelled as `Place.path` is.
 type Given { option: Text, typed: Text, path: Text, identity: Identity }
+
+// Where shortcuts may go. It goes by identity, since on a disk that ignores case, even real paths
+// have several spellings.
+type Zones {
+  named: Map<Identity, Bool>,
+  elsewhere: Bool,
+  by_path: Map<Text, Bool> = Map(),  // the answers so far
+}
 
 // Returns each folder once, in the report's order, so that the options' own order changes nothing.
 fn Scanner.find_folders(self, option: Str, spellings: [Text]) -> List<Given> {
@@ -46,6 +55,47 @@ fn Scanner.listed_place(self, folder: Given) -> PlaceId {
   }
 
   fail refusal(folder.option, folder.typed, "the survey couldn't list it")
+}
+
+fn Zones.new(allowed: [Given], ruled_out: [Given]) -> Zones {
+  var named = Map.of(allowed, folder => (folder.identity, true))
+  for folder in ruled_out {
+    if allowed.first_where(each => each.identity == folder.identity) is some(same) {
+      fail refusal(folder.option, folder.typed, "it's also given as {same.option} {same.typed}")
+    }
+
+    named[folder.identity] = false
+  }
+
+  Zones { named, elsewhere: allowed.is_empty() }
+}
+
+fn Scanner.keep_shortcuts_to(edit self, take zones: Zones) {
+  if zones.named.is_empty() { return }
+  for id in 0..@found.drive.places.size {
+    place = @found.drive.places[id]
+    if place.kind is not :folder or not place.takes_shortcuts { continue }
+
+    // A folder that has gone since it was listed can't be shown to be allowed.
+    is_allowed = @is_allowed(place.path, edit zones) catch _ { false }
+    if not is_allowed { @found.drive.places[id].takes_shortcuts = false }
+  }
+}
+
+// It asks the disk, since a link may have led the survey here past folders that it never met.
+fn Scanner.is_allowed(self, real_path: Str, edit zones: Zones) -> Bool {
+  if zones.by_path.get(real_path) is some(known) { return known }
+  is_allowed = if zones.named.get(identity(existing(@on_disk(real_path)))) is some(own) {
+    own
+  } else if real_path.is_empty() {
+    zones.elsewhere
+  } else {
+    (above, name) = real_path.cut_last('/')
+    @is_allowed(if name is none { "" } else { above }, edit zones)
+  }
+
+  zones.by_path[real_path] = is_allowed
+  is_allowed
 }
 
 fn refusal(option: Str, typed: Str, reason: Str) -> BadFolder {

@@ -19,12 +19,19 @@ data Options {
   folder_cost: u16 = 10,  // the effort of opening a folder
   name_cost: u16 = 1,     // the effort of scanning a name
   start: List<Text>,      // a folder that staff can open directly
+  allowed: List<Text>,    // put shortcuts only in such folders, and below them
+  not_in: List<Text>,     // put no shortcut in this folder, or below it
   hidden: Bool,           // people see the names that start with a dot
   script: Bool,           // print a shell script that makes the shortcuts, in place of the report
 }
 
 Options is cli.Cli {
-  drive as "DRIVE", wanted as "WANTED", limit as "-n --limit", start as "--start FOLDER"
+  drive as "DRIVE",
+  wanted as "WANTED",
+  limit as "-n --limit",
+  start as "--start FOLDER",
+  allowed as "--in FOLDER",
+  not_in as "--not-in FOLDER"
 }
 
 data Failure { exit_code: u8, message: Text }
@@ -45,7 +52,12 @@ fn read_wanted(file: cli.FileOrDash) -> List<wanted.Row> {
 
 fn run(options: Options) -> u8 {
   rows = read_wanted(options.wanted)
-  folders = scans.Folders { starts: options.start }
+  folders = scans.Folders {
+    starts: options.start,
+    allowed: options.allowed,
+    ruled_out: options.not_in,
+  }
+
   scan = scans.scan(options.drive.path(), rows, options.hidden, folders) catch e {
     message = match e {
       io.Error(failure) => "can't read the drive: {failure}"

@@ -299,7 +299,7 @@ test "a folder is reported once by its real path, with the top first" with scena
 test "a folder that can't be used is refused, as it was typed" with scenarios {
   with_drive(() => {
     write_file("d2/notes", "")
-    option = "--start"
+    option = each("--start", "--in", "--not-in")
     for (typed, reason) in [
       ("./Finance//Budgte", "no such file or folder"),
       ("HR/leave.ods", "it isn't a folder"),
@@ -310,5 +310,69 @@ test "a folder that can't be used is refused, as it was typed" with scenarios {
     }
 
     expect run_command("d wanted.csv {option} ''") == refusal("{option} \"\": no folder is named")
+  })
+}
+
+test "no shortcut goes in or below a folder that's ruled out, even a start" with scenarios {
+  rows: List<Text> = [
+    "Finance/Budget/2027/Operating/Final/plan.ods,40", "HR/Payroll/Tables/pay.ods,10",
+  ]
+  with_files(office, rows, () => {
+    expected = """
+      Surveyed 12 folders and 0 links in drive
+      Opening a folder costs 10, and scanning a name costs 1.
+      Routes may also start in Finance/Budget
+      No shortcut goes in Finance
+
+      Proposed shortcuts
+        1. Shortcut to pay.ods
+           in     the top folder
+           to     HR/Payroll/Tables/pay.ods
+           saves  320 (320 gained, less 0 for clutter)
+
+      Routes, with links in [brackets]
+        Finance/Budget/2027/Operating/Final/plan.ods, needed 40 times
+          before  from Finance/Budget: 2027 > Operating > Final > plan.ods
+                  4 folders, 5 names: 45 x 40 = 1,800
+          after   from Finance/Budget: 2027 > Operating > Final > plan.ods
+                  4 folders, 5 names: 45 x 40 = 1,800
+        HR/Payroll/Tables/pay.ods, needed 10 times
+          before  HR > Payroll > Tables > pay.ods
+                  4 folders, 6 names: 46 x 10 = 460
+          after   [Shortcut to pay.ods]
+                  1 folder, 4 names: 14 x 10 = 140
+
+      Total effort
+        before  2,260
+        after   1,940
+        saved     320 (14%)
+
+      """
+    expect run_command("--start Finance/Budget --not-in Finance drive wanted.csv")
+      == CommandResult { stdout: expected }
+  })
+}
+
+test "a folder obeys the nearest option above it, and so does the script" with scenarios {
+  with_drive(() => {
+    options = "--not-in Finance/2027/Budget --in Finance --not-in ."
+    expect run_command("d wanted.csv {options}").stdout.lines()[2..5] == [
+      "Shortcuts may go in Finance",
+      "No shortcut goes in the top folder",
+      "No shortcut goes in Finance/2027/Budget",
+    ]
+
+    expect run_command("d wanted.csv --script {options}").stdout
+      .ends_with("cd /here/d\nln -sT -- 2027/Budget/plan.ods 'Finance/Shortcut to plan.ods'\n")
+  })
+}
+
+test "a misspelled folder isn't ignored, and none can be both allowed and ruled out"
+    with scenarios {
+  with_files(office, ["Finance/Budget/2027/Operating/Final/plan.ods,40"], () => {
+    expect run_command("--not-in Finance/Budgte drive wanted.csv")
+      == refusal("--not-in Finance/Budgte: no such file or folder")
+    expect run_command("--in Finance/Budget --not-in ./Finance/Budget/ drive wanted.csv")
+      == refusal("--not-in ./Finance/Budget/: it's also given as --in Finance/Budget")
   })
 }

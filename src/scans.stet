@@ -56,7 +56,14 @@ pub fn scan(folder: Path, rows: [Row], shows_hidden: Bool, typed: Folders = Fold
   var scanner = Scanner { found: Scan { root, drive: Drive { places: [] } }, shows_hidden }
   _ = scanner.folder_at(existing(folder), "", "")
   starts = scanner.find_folders("--start", typed.starts)
-  scanner.found.given = Folders { starts: paths_in(starts) }
+  allowed = scanner.find_folders("--in", typed.allowed)
+  ruled_out = scanner.find_folders("--not-in", typed.ruled_out)
+  zones = Zones(allowed, ruled_out)
+  scanner.found.given = Folders {
+    starts: paths_in(starts),
+    allowed: paths_in(allowed),
+    ruled_out: paths_in(ruled_out),
+  }
 
   // The wanted files come first, so that the listings can recognize them by any of their names.
   for row in rows { scanner.add_want(row) }
@@ -76,6 +83,8 @@ pub fn scan(folder: Path, rows: [Row], shows_hidden: Bool, typed: Folders = Fold
     scanner.found.drive.starts.push_unique(scanner.listed_place(start))
   }
 
+  for each in allowed { _ = scanner.listed_place(each) }
+  scanner.keep_shortcuts_to(zones)
   scanner.leave_out_unreachable()
   scanner.found
 }

@@ -419,3 +419,69 @@ test "a start in a folder that's mounted twice is at the path that was given" {
     expect drive.starts.map(start => copy drive.places[start].path) == ["", path]
   }
 }
+
+fn hosts_in(found: Scan) -> List<Text> {
+  found.drive.places
+    .filter(place => place.kind is :folder and place.takes_shortcuts)
+    .map(place => copy place.path)
+    .sorted()
+}
+
+test "a folder obeys the nearest option on its real path, however it's named or met" (
+  choices: List<(Bool?, Bool)>,
+  drawn_links: List<(u8, u8)>,
+) {
+  // Each comes after those above it. Some only differ in case, or by how their names end.
+  paths: List<Text> = ["", "a", "A", "a b", "a/b", "a/bb", "a/b/c", "a b/c", "a/b/c/.d"]
+  for number, path in paths {
+    make_files(["d/{drives.join(path, "sheet")}"])
+    make_link("alias {number}", "/here/d/{path}")
+  }
+
+  for number, (from, to) in drawn_links.first_items(6) {
+    make_link("alias {from % paths.size}/0 link {number}", "/here/d/{paths[to % paths.size]}")
+  }
+
+  var typed = Folders {}, rules = List<(Text, Bool)>()
+  for number, (choice, is_by_link) in choices.first_items(paths.size) {
+    is_allowed = choice else continue
+    spelling = if is_by_link { "../alias {number}" } else { "./{paths[number]}" }
+    if is_allowed { typed.allowed.push(spelling) } else { typed.ruled_out.push(spelling) }
+    rules.push((paths[number], is_allowed))
+  }
+
+  expected = paths.filter(path => {
+    nearest = rules.last_where(rule => rule.0 == "" or "{path}/".starts_with("{rule.0}/"))
+    nearest?.1 else typed.allowed.is_empty()
+  })
+
+  expect hosts_in(scan_with(typed)) == expected.sorted()
+}
+
+test "a folder that the survey never met can be ruled out, but not allowed" {
+  make_files(["d/locked/team/open/sheet"])
+  make_link("d/past", "locked/team/open")
+  file_details.chmod("d/locked", 0o100)
+  typed = each("locked", "locked/team")
+  expect hosts_in(scan_with(Folders {})) == ["", "locked/team/open"]
+  expect hosts_in(scan_with(Folders { ruled_out: [typed] })) == [""]
+  message = scan_with(Folders { allowed: [typed] }).root catch BadFolder(e) { e.message }
+  expect message == "--in {typed}: the survey couldn't list it"
+}
+
+test "no folder is both allowed and ruled out, even by a link or another mount" {
+  make_files(["d/a/b/sheet", "d/m/sheet"])
+  make_link("d/quick", "a/b")
+  with FileInfo = BindMount {} {
+    typed = Folders { allowed: [each("quick", "m")], ruled_out: ["a/b"] }
+    expect scan("d", [], false, typed) fails BadFolder { .. }
+  }
+}
+
+test "a folder that's outside the drive or mounted twice can't be allowed" {
+  make_files(["d/a/b/sheet", "d/m/sheet", "d2/rates"])
+  make_link("d/shared", "../d2")
+  with FileInfo = BindMount {} {
+    expect hosts_in(scan_with(Folders { allowed: [".", "m"] }, ["shared/rates"])) == ["", "a"]
+  }
+}

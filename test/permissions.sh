@@ -39,3 +39,17 @@ diff - found <<'END'
   shut: access is denied
   a/b/c/.private: access is denied
 END
+
+# A folder that can't be listed may be ruled out, but is no use to the other options.
+echo file,frequency > none.csv
+"$@" "$PROGRAM" drive none.csv --not-in shut --not-in no_names --start past > report
+grep -qx 'No shortcut goes in shut' report
+grep -qx 'Routes may also start in no_names/open' report
+for option in --start=shut --in=no_names --in=names_only --not-in=shut/below; do
+  code=0
+  "$@" "$PROGRAM" drive none.csv "$option" > report 2> err || code=$?
+  if [ "$code" != 2 ] || [ -s report ] || ! grep -qF "${option#*=}" err; then
+    echo "$option wasn't refused"
+    exit 1
+  fi
+done
