@@ -2,6 +2,7 @@
 // Then each is reconsidered, since later ones may have taken over its work.
 import ./candidates
 import ./drives { Drive, Place, PlaceId, Shortcut }
+import ./loops { Sources }
 import ./routes { Arrivals, Prices, cost_of }
 import ./safety
 import ./surveys { Want }
@@ -12,6 +13,7 @@ type Search {
   prices: Prices,
   frequencies: Map<PlaceId, Int>,
   allowed: List<Shortcut>,
+  sources: Sources,  // of the whole drive, since a loop may go anywhere
 }
 
 type Offer { shortcut: Shortcut, saving: i128 }
@@ -103,10 +105,17 @@ fn Search.new(drive: Drive, prices: Prices, wants: [Want]) -> Search {
   var frequencies = Map<PlaceId, Int>()
   for want in wants { frequencies.get_or_insert(want.place, 0) += want.frequency }
   allowed = candidates.allowed(drive, prices, wants)
-  Search { drive: Drive { places, starts: drive.starts }, prices, frequencies, allowed }
+  Search {
+    drive: Drive { places, starts: drive.starts },
+    prices,
+    frequencies,
+    allowed,
+    sources: Sources(drive),
+  }
 }
 
 // Returns the shortcut that lowers the total the most once `chosen` are there, if any lowers it.
+// It passes over those that would make a loop together with `chosen`.
 //
 // Finding what a shortcut's clutter costs takes a search of the drive, because people may go round
 // the folder. But that's the same for all of a folder's shortcuts, and it can only lower a saving.
@@ -139,7 +148,9 @@ fn Search.best_after(self, chosen: [Shortcut]) -> Offer? {
 
     clutter = @total(cluttered) - total
     arrival = @cost_through(drive, now, host.folder)
+    leads_back = @sources.leading_to(host.folder, chosen)
     for target in host.targets {
+      if leads_back.has(target) { continue }
       files = onward.get(target) else panic("every target was explored")
       saving = gain(files, cluttered, arrival) - clutter
       if saving > (best?.saving else 0) {
@@ -157,8 +168,8 @@ fn Search.cost_through(self, drive: Drive, now: Arrivals, folder: PlaceId) -> In
 }
 
 // The wanted files that a shortcut to `target` could bring closer. It can't help with a place
-// that's no nearer to the target than to a start. Clutter doesn't change these costs, since an
-// allowed target never leads back to the shortcut's folder.
+// that's no nearer to the target than to a start. Clutter doesn't change these costs, since a
+// target that's offered never leads back to the shortcut's folder.
 fn Search.files_beyond(self, drive: Drive, now: Arrivals, target: PlaceId) -> List<Onward> {
   arrivals = routes.explore_from(drive, @prices, [target], (at, cost) => cost < cost_of(now, at))
   arrivals.filter_map((file, arrival) => Onward {

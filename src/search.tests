@@ -120,3 +120,13 @@ test "each offer is the best that trying every allowed shortcut finds" (sample: 
     expect model_total(model_with(drive, chosen), prices, wants) == total - offer.saving
   }
 }
+
+test "no offer makes a loop with the shortcuts that are already there" {
+  var drive = drive_of(["a/b/c/one", "a/b/c/two"])
+  wants = [want(drive, "a/b/c/one", 5), want(drive, "a/b/c/two", 5)]
+  samples.add(edit drive, "a/b/c/desk", :folder)
+  search = Search(drive, usual, wants)
+  expect search.best_after([])?.shortcut == shortcut(drive, "", "a/b/c")
+  expect search.best_after([shortcut(drive, "a/b/c/desk", "")])?.shortcut
+    == shortcut(drive, "", "a/b/c/one")
+}
