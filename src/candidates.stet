@@ -1,10 +1,11 @@
 // Which shortcuts may be proposed at all.
 //
 // A shortcut sits in a folder on today's route to its target. People meet it on their way, where
-// one in some unrelated, emptier folder would be cheap only on paper. It also means that a shortcut
-// never makes anything newly reachable, so whether one is safe doesn't depend on which others are
-// chosen.
+// one in some unrelated, emptier folder would be cheap only on paper. The exception is a well-known
+// folder, where people look anyway. Its shortcuts may lead where it didn't before, so those that
+// are each safe alone may make a loop together.
 import ./drives { Drive, PlaceId, Shortcut }
+import ./loops { Sources }
 import ./ranks
 import ./routes { Prices }
 import ./safety
@@ -12,31 +13,43 @@ import ./surveys { Want }
 
 // Says of each place whether it's a wanted file, or a folder from which one can be browsed to.
 pub fn leads_to_wanted(drive: Drive, wants: [Want]) -> List<Bool> {
-  // allow(slow-guard): it's one pass over the wants, beside a pass over the whole drive.
-  drive.browsing_graph().reversed().reached(wants.map(want => Int(want.place)))
+  leads_to_any(drive, wants.map(want => want.place))
+}
+
+pub fn leads_to_any(drive: Drive, goals: [PlaceId]) -> List<Bool> {
+  // allow(slow-guard): it's one pass over the goals, beside a pass over the whole drive.
+  drive.browsing_graph().reversed().reached(goals.map(goal => Int(goal)))
 }
 
 // Those with the same target are next to each other.
-pub fn allowed(drive: Drive, prices: Prices, wants: [Want]) -> List<Shortcut> {
-  claim safety.are_safe_together(drive, result)
+pub fn allowed(drive: Drive, sources: Sources, prices: Prices, wants: [Want]) -> List<Shortcut> {
+  claim every shortcut in result { safety.does_no_harm(drive, shortcut) }
   claim drives.are_well_placed(drive, result)
 
   ranking = ranks.ranking(drive)
   is_useful = leads_to_wanted(drive, wants)
   arrivals = routes.explore(drive, prices)
+  well_known = drive.well_known
+    .filter(folder => arrivals.has(folder) and drive.places[folder].takes_shortcuts)
+    .map(folder => (folder, sources.leading_to(folder, [])))
 
   var shortcuts = List<Shortcut>()
   for target, _ in arrivals {
-    if not is_useful[target] { continue }
-    for step in routes.steps_to(arrivals, target) {
+    if not is_useful[target] or not ranking.is_in_sight(target) { continue }
+    route = routes.steps_to(arrivals, target)
+    for step in route {
       if not drive.places[step.folder].takes_shortcuts { continue }
 
       // The folder leads to the target, so their ranks are the same just if the target leads back.
       shortcut = Shortcut { folder: step.folder, target }
       if ranking.permits(shortcut) { shortcuts.push(shortcut) }
     }
+
+    for (folder, leads_back) in well_known {
+      if leads_back.has(target) or route.any(step => step.folder == folder) { continue }
+      shortcuts.push(Shortcut { folder, target })
+    }
   }
 
-  proof ranks.permitted_are_safe(drive, ranking, shortcuts)
   shortcuts
 }

@@ -1,7 +1,8 @@
-import ./samples { Growth, add, drive_of, grown, link, shortcut, usual, want, wants_in }
+import ./samples { Growth, Team, add, drive_of, grown, link, shortcut, usual, want, wants_in }
 
 fn is_allowed(drive: Drive, folder: Str, target: Str) -> Bool {
-  allowed(drive, usual, [want(drive, "a/b/c/sheet", 1)]).has(shortcut(drive, folder, target))
+  allowed(drive, Sources(drive), usual, [want(drive, "a/b/c/sheet", 1)])
+    .has(shortcut(drive, folder, target))
 }
 
 test "a shortcut skips ahead on the way to a wanted file" {
@@ -33,17 +34,37 @@ test "no shortcut goes in a folder that takes none, though one may lead there" {
   expect is_allowed(drive, "", "a/b") and is_allowed(drive, "a", "a/b/c/sheet")
 }
 
-test "exactly the safe shortcuts along today's routes are allowed" (growths: List<Growth>) {
-  drive = grown(growths)
+test "a well-known folder takes shortcuts off its routes, but those below it don't" {
+  var drive = drive_of(["a/b/c/sheet", "desk/below/file"])
+  drive.well_known = [samples.id_of(drive, "desk")]
+  add(edit drive, "a/locked", :unseen)
+  expect is_allowed(drive, "desk", "a/b/c/sheet") and is_allowed(drive, "desk", "a/b")
+  expect not is_allowed(drive, "desk/below", "a/b") and not is_allowed(drive, "desk", "desk/below")
+  expect not is_allowed(drive, "desk", each("", "a"))
+  link(edit drive, "a/b", "desk", is_hidden: true)
+  expect not is_allowed(drive, "desk", "a/b") and is_allowed(drive, "desk", "a/b/c")
+}
+
+test "exactly the safe shortcuts along today's routes or in well-known folders are allowed" (
+  growths: List<Growth>,
+  team: Team?,
+) {
+  var drive = grown(growths)
+  if team is some(given) { given.apply(edit drive) }
   wants = wants_in(drive, [])
-  found = allowed(drive, usual, wants)
+  found = allowed(drive, Sources(drive), usual, wants)
   is_useful = leads_to_wanted(drive, wants)
   arrivals = routes.explore(drive, usual)
   var expected = List<Shortcut>()
   for target in 0..drive.places.size {
     if not is_useful[target] { continue }
-    for step in routes.steps_to(arrivals, target) {
-      proposed = Shortcut { folder: step.folder, target }
+    route = routes.steps_to(arrivals, target).map(step => step.folder)
+    for folder, place in drive.places {
+      if not place.takes_shortcuts or not (route.has(folder) or drive.well_known.has(folder)) {
+        continue
+      }
+
+      proposed = Shortcut { folder, target }
       if samples.model_is_safe(drive, proposed) { expected.push(proposed) }
     }
   }

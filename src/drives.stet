@@ -35,7 +35,8 @@ pub data Place {
 
 pub data Drive {
   places: List<Place>,
-  starts: List<PlaceId> = [top],  // the folders that people can open directly
+  starts: List<PlaceId> = [top],   // the folders that people can open directly
+  well_known: List<PlaceId> = [],  // the folders where they know to look for shortcuts
 }
 
 // The ways that people can see.
@@ -65,6 +66,7 @@ pub spec fn are_well_placed(drive: Drive, shortcuts: [Shortcut]) -> Bool {
 pub spec fn adds_only(before: Drive, after: Drive, shortcut: Shortcut, name: Text) -> Bool {
   after.places.size == before.places.size
     and after.starts == before.starts
+    and after.well_known == before.well_known
     and shortcut.folder < before.places.size
     and every id, was in before.places {
       now = after.places[id]

@@ -22,6 +22,11 @@ spec fn never_rises(drive: Drive, ranks: [Size]) -> Bool {
   }
 }
 
+// Whether nothing that's unseen lies beyond the place.
+pub fn Ranking.is_in_sight(self, place: PlaceId) -> Bool {
+  @ranks.get(place) is some(rank) and rank < @lowest_unseen
+}
+
 pub fn Ranking.permits(self, shortcut: Shortcut) -> Bool {
   @ranks.get(shortcut.target) is some(target)
     and @ranks.get(shortcut.folder) is some(folder)

@@ -159,6 +159,11 @@ pub fn model_with(drive: Drive, shortcuts: [Shortcut]) -> Drive {
   changed
 }
 
+pub fn model_are_safe(drive: Drive, shortcuts: [Shortcut]) -> Bool {
+  changed = model_with(drive, shortcuts)
+  shortcuts.all(each => model_is_safe(changed, each))
+}
+
 // A generated drive with something to save on. Prices and frequencies are small, so that ties and
 // narrow wins are common.
 pub data Sample {
@@ -170,14 +175,21 @@ pub data Sample {
 }
 
 // The folders that the options name.
-pub data Team { starts: List<u8> }
+pub data Team { starts: List<u8>, well_known: List<u8>, ruled_out: List<u8> }
+
+pub fn Team.apply(self, edit drive: Drive) {
+  drive.starts += picked_folders(drive, @starts)
+  drive.well_known = picked_folders(drive, @well_known).sorted()
+  drive.well_known.dedup()
+  for id in picked_folders(drive, @ruled_out) { drive.places[id].takes_shortcuts = false }
+}
 
 pub type Small = u8 where it <= 12
 
 pub fn Sample.parts(self) -> (Drive, Prices, List<Want>) {
   start: List<Growth> = [:deeper(3), :file(0), :deeper(9), :deeper(0), :two_files(0)]
   var drive = grown(start + @growths.first_items(25))
-  if @team is some(team) { drive.starts += picked_folders(drive, team.starts) }
+  if @team is some(team) { team.apply(edit drive) }
 
   wants = wants_in(drive, @needs.map(need => u32(need)))
   (drive, Prices { folder: @folder_price, name: @name_price }, wants)

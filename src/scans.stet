@@ -83,7 +83,7 @@ pub fn scan(folder: Path, rows: [Row], shows_hidden: Bool, typed: Folders = Fold
     scanner.found.drive.starts.push_unique(scanner.listed_place(start))
   }
 
-  for each in allowed { _ = scanner.listed_place(each) }
+  scanner.found.drive.well_known = allowed.map(each => scanner.listed_place(each))
   scanner.keep_shortcuts_to(zones)
   scanner.leave_out_unreachable()
   scanner.found

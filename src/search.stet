@@ -8,7 +8,8 @@ import ./safety
 import ./surveys { Want }
 
 type Search {
-  // Only the ways that lead to a wanted file, which on a large drive are few.
+  // Only the ways that lead to a wanted file or a well-known folder, which on a large drive are
+  // few.
   drive: Drive,
   prices: Prices,
   frequencies: Map<PlaceId, Int>,
@@ -91,10 +92,9 @@ fn Search.in_saving_order(self, take waiting: List<Shortcut>) -> List<Shortcut> 
 }
 
 fn Search.new(drive: Drive, prices: Prices, wants: [Want]) -> Search {
-  claim safety.are_safe_together(drive, result.allowed)
   claim drives.are_well_placed(drive, result.allowed)
 
-  is_useful = candidates.leads_to_wanted(drive, wants)
+  is_useful = candidates.leads_to_any(drive, wants.map(want => want.place) + drive.well_known)
   places = drive.places.map(place => Place {
     kind: place.kind,
     path: "",
@@ -104,14 +104,9 @@ fn Search.new(drive: Drive, prices: Prices, wants: [Want]) -> Search {
 
   var frequencies = Map<PlaceId, Int>()
   for want in wants { frequencies.get_or_insert(want.place, 0) += want.frequency }
-  allowed = candidates.allowed(drive, prices, wants)
-  Search {
-    drive: Drive { places, starts: drive.starts },
-    prices,
-    frequencies,
-    allowed,
-    sources: Sources(drive),
-  }
+  sources = Sources(drive)
+  allowed = candidates.allowed(drive, sources, prices, wants)
+  Search { drive: Drive { places, starts: drive.starts }, prices, frequencies, allowed, sources }
 }
 
 // Returns the shortcut that lowers the total the most once `chosen` are there, if any lowers it.

@@ -84,7 +84,7 @@ fn expect_none_to_spare(sample: Sample, limit: Size) {
   }
 }
 
-test "no one shortcut that's swapped in or added would lower the total" (
+test "no one shortcut that's safely swapped in or added would lower the total" (
   sample: Sample,
   limit: samples.Small,
 ) {
@@ -93,22 +93,23 @@ test "no one shortcut that's swapped in or added would lower the total" (
   total = model_total(model_with(drive, chosen), prices, wants)
   var rests = chosen.map(dropped => chosen.filter(each => each != dropped))
   if chosen.size < limit % 4 { rests.push(chosen) }
-  for next in candidates.allowed(drive, prices, wants) {
+  for next in candidates.allowed(drive, Sources(drive), prices, wants) {
     for rest in rests {
+      if not samples.model_are_safe(drive, copy rest + [next]) { continue }
       expect model_total(model_with(drive, copy rest + [next]), prices, wants) >= total
     }
   }
 }
 
-test "each offer is the best that trying every allowed shortcut finds" (sample: Sample) {
+test "each offer is the best that trying every allowed, safe shortcut finds" (sample: Sample) {
   (drive, prices, wants) = sample.parts()
   search = Search(drive, prices, wants)
   var chosen = List<Shortcut>()
   for _ in 0..4 {
     total = model_total(model_with(drive, chosen), prices, wants)
-    savings = search.allowed.map(
-      next => total - model_total(model_with(drive, chosen + [next]), prices, wants)
-    )
+    savings = search.allowed
+      .filter(next => samples.model_are_safe(drive, chosen + [next]))
+      .map(next => total - model_total(model_with(drive, chosen + [next]), prices, wants))
 
     offer = search.best_after(chosen) else {
       expect savings.all(saving => saving <= 0)
@@ -117,6 +118,7 @@ test "each offer is the best that trying every allowed shortcut finds" (sample: 
 
     expect offer.saving > 0 and savings.max() == offer.saving
     chosen.push(offer.shortcut)
+    expect samples.model_are_safe(drive, chosen)
     expect model_total(model_with(drive, chosen), prices, wants) == total - offer.saving
   }
 }
