@@ -89,10 +89,15 @@ test "no one shortcut that's safely swapped in or added would lower the total" (
   limit: samples.Small,
 ) {
   (drive, prices, wants) = sample.parts()
-  chosen = choose(drive, prices, wants, limit % 4)
+  expect_no_better_swap(drive, prices, wants, limit % 4)
+}
+
+fn expect_no_better_swap(drive: Drive, prices: Prices, wants: [Want], limit: Size) {
+  chosen = choose(drive, prices, wants, limit)
+  expect samples.model_are_safe(drive, chosen)
   total = model_total(model_with(drive, chosen), prices, wants)
   var rests = chosen.map(dropped => chosen.filter(each => each != dropped))
-  if chosen.size < limit % 4 { rests.push(chosen) }
+  if chosen.size < limit { rests.push(chosen) }
   for next in candidates.allowed(drive, Sources(drive), prices, wants) {
     for rest in rests {
       if not samples.model_are_safe(drive, copy rest + [next]) { continue }
@@ -103,6 +108,10 @@ test "no one shortcut that's safely swapped in or added would lower the total" (
 
 test "each offer is the best that trying every allowed, safe shortcut finds" (sample: Sample) {
   (drive, prices, wants) = sample.parts()
+  expect_best_offers(drive, prices, wants)
+}
+
+fn expect_best_offers(drive: Drive, prices: Prices, wants: [Want]) {
   search = Search(drive, prices, wants)
   var chosen = List<Shortcut>()
   for _ in 0..4 {
@@ -131,4 +140,32 @@ test "no offer makes a loop with the shortcuts that are already there" {
   expect search.best_after([])?.shortcut == shortcut(drive, "", "a/b/c")
   expect search.best_after([shortcut(drive, "a/b/c/desk", "")])?.shortcut
     == shortcut(drive, "", "a/b/c/one")
+}
+
+// Each team's desk is a start below its files, so a shortcut to another team's folder would help,
+// and a ring of them is a loop. Other generated drives seldom have that.
+test "teams that want each other's folders get the best that's safe together" (
+  needs: List<samples.Small>,
+  crowds: (samples.Small, samples.Small, samples.Small),
+  drawn_links: List<(u8, u8, Bool)>,
+  limit: samples.Small,
+) {
+  var drive = samples.empty_drive()
+  for (team, names) in [("x", crowds.0), ("y", crowds.1), ("z", crowds.2)] {
+    for file in 0..3 { samples.add(edit drive, "{team}/a/b/{file}", :file) }
+    desk = samples.add(edit drive, "{team}/a/b/desk", :folder)
+    crowd(edit drive, "{team}/a/b/desk", names)
+    drive.starts.push(desk)
+    drive.well_known.push(desk)
+  }
+
+  for edit place in drive.places { place.takes_shortcuts = place.path.ends_with("desk") }
+  paths = drive.places.filter(place => place.kind is :folder).map(place => copy place.path)
+  for (from, to, is_hidden) in drawn_links.first_items(drawn_links.size % 3) {
+    samples.link(edit drive, paths[from % paths.size], paths[to % paths.size], is_hidden)
+  }
+
+  wants = samples.wants_in(drive, needs.map(need => u32(need)))
+  expect_best_offers(drive, usual, wants)
+  expect_no_better_swap(drive, usual, wants, limit % 5)
 }

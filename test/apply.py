@@ -78,16 +78,17 @@ def printed(name):
 class Browser:
     """Someone who browses the real disk."""
 
-    def __init__(self, prices, sees_hidden, may_open=lambda folder: True):
+    def __init__(self, prices, sees_hidden, may_open=lambda folder: True, bookmarks=()):
         self.folder_price, self.name_price = prices
-        self.sees_hidden, self.may_open = sees_hidden, may_open
+        self.sees_hidden, self.may_open, self.bookmarks = sees_hidden, may_open, bookmarks
 
     def names(self, folder):
         return [name for name in os.listdir(folder) if self.sees_hidden or name[0] != "."]
 
     def costs_from(self, start):
         """Returns the least cost of getting to each file and folder, by its identity."""
-        costs, waiting = {identity(start): 0}, [start]
+        waiting = [start, *self.bookmarks]
+        costs = {identity(folder): 0 for folder in waiting}
         while waiting:
             folder = realpath(waiting.pop())
             if not os.path.isdir(folder) or not self.may_open(folder):
@@ -106,7 +107,12 @@ class Browser:
 
     def follow(self, top, route):
         """Returns where a printed route ends, the names that it scans, and its cost."""
-        at, scanned, choices = top, 0, route.split(" > ")
+        at = top
+        if start := re.match("from (.*?): ", route):
+            [at] = {folder for folder in self.bookmarks if spelled(folder, top) == start[1]}
+            route = route[start.end() :]
+            met["routes from a start"] += 1
+        scanned, choices = 0, route.split(" > ")
         for choice in choices:
             names = self.names(at)
             [name] = [name for name in names if printed(name) == choice.strip("[]")]
@@ -182,9 +188,48 @@ def check_shortcut(link, browser, top, wanted):
     os.symlink(target, link)
 
 
+def pick_folders(top, rng):
+    """Returns real folders for --start, --in and --not-in."""
+    folders = sorted(realpath(above) for above, _, _ in os.walk(top))
+    named = rng.sample(folders, min(rng.randrange(6), len(folders)))
+    split = rng.randrange(len(named) + 1)
+    allowed, ruled_out = named[split // 2 :], named[: split // 2]
+    return rng.choices(folders + allowed * 5, k=rng.randrange(4)), allowed, ruled_out
+
+
+def folder_options(top, rng, groups):
+    """Gives the folders in any order, by any spellings, and some of them twice."""
+    options = []
+    for option, folders in zip(["--start", "--in", "--not-in"], groups):
+        for folder in folders + folders[: rng.randrange(2)]:
+            alias = os.path.abspath(f"{top} alias {rng.random()}")
+            os.symlink(folder, alias)
+            spellings = [folder, alias, os.path.relpath(folder, top), os.path.relpath(alias, top) + "/"]
+            spellings.append(f"{alias}/../{os.path.basename(folder)}")
+            options.append(f"{option}={rng.choice(spellings)}")
+    rng.shuffle(options)
+    return options
+
+
+def check_folders(report, made, top, groups):
+    """The report lists the folders that were given, and each shortcut is where they allow."""
+    openings = ["Routes may also start in", "Shortcuts may go in", "No shortcut goes in"]
+    assert report.split("\n\n")[0].split("\n")[2:] == [
+        f"{opening} {'the top folder' if folder == realpath(top) else spelled(folder, top)}"
+        for opening, folders in zip(openings, groups)
+        for folder in sorted(set(folders), key=os.fsencode)
+    ]
+    _, allowed, ruled_out = groups
+    for link in made:
+        folder = realpath(os.path.dirname(link))
+        above = [named for named in allowed + ruled_out if is_inside(folder, named)]
+        assert max(above, key=len) in allowed if above else not allowed
+        met["shortcuts sideways"] += folder in allowed and not is_inside(realpath(link), folder)
+
+
 def check(seed):
     top, rng = f"drive {seed}", random.Random(seed)
-    listed = make_drive(top, rng, moves=0 if seed < 200 else 1 + seed % 2)
+    listed = make_drive(top, rng, moves=0 if seed < 200 or 260 <= seed < 360 else 1 + seed % 2)
     with open("wanted.csv", "w", encoding="utf-8", errors="surrogateescape", newline="") as file:
         rows = [(os.path.relpath(path, top), frequency) for path, frequency in listed]
         csv.writer(file).writerows([("file", "frequency")] + rows)
@@ -194,8 +239,9 @@ def check(seed):
     if seed % 3 != 0:
         prices = rng.choice([0, 1, 3, 25, 65_535]), rng.choice([0, 1, 2, 7, 65_535])
         command += ["--folder-cost", str(prices[0]), "--name-cost", str(prices[1])]
+    groups = pick_folders(top, rng) if seed >= 260 else ([], [], [])
     on_the_way = set().union(*(folders_above(path) | folders_above(realpath(path)) for path, _ in listed))
-    browser = Browser(prices, seed % 4 == 0, lambda at: is_inside(at, top) or at in on_the_way)
+    browser = Browser(prices, seed % 4 == 0, lambda at: is_inside(at, top) or at in on_the_way, groups[0])
     if browser.sees_hidden:
         command.append("--hidden")
 
@@ -204,7 +250,7 @@ def check(seed):
     left_out = [path for path, _ in listed if identity(path) not in reachable]
 
     def output(*more):
-        done = subprocess.run(command + list(more), capture_output=True)
+        done = subprocess.run(command + folder_options(top, rng, groups) + list(more), capture_output=True)
         assert done.returncode == (1 if left_out else 0), done.stderr
         return done.stdout
 
@@ -233,11 +279,12 @@ def check(seed):
     saved = number(re.search(r"^  saved +(\S+)", report, re.MULTILINE)[1])
     assert saved == before - sum(browser.efforts(top, wanted))
     assert len(made) <= limit
+    check_folders(report, made, top, groups)
     for link in made:
         check_shortcut(link, browser, top, wanted)
 
 
-for seed in range(260):
+for seed in range(400):
     try:
         check(seed)
     except Exception:

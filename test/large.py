@@ -37,6 +37,11 @@ report = survey("large", [(path, rng.randrange(1, 100)) for path in files[:1_000
 assert report.startswith("Surveyed 5,001 folders and 500 links")
 assert report.count("\n     saves  ") == 20 and report.count("\n    after  ") == 1_000
 
+named = zip(["--start", "--in", "--not-in"] * 10, folders[20::7])
+options = [f"{option}={os.path.abspath(folder)}" for option, folder in named]
+report = survey("large", [(path, 1) for path in files[:1_000]], "--limit", "20", *options)
+assert report.count("\nShortcuts may go in ") == 10 and report.count("\n     saves  ") == 20
+
 deep = "deep" + "/d" * 400
 os.makedirs(deep)
 report = survey("deep", [(touch(f"{deep}/sheet"), 1)])
