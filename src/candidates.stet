@@ -24,6 +24,7 @@ pub fn leads_to_any(drive: Drive, goals: [PlaceId]) -> List<Bool> {
 // Those with the same target are next to each other.
 pub fn allowed(drive: Drive, sources: Sources, prices: Prices, wants: [Want]) -> List<Shortcut> {
   claim every shortcut in result { safety.does_no_harm(drive, shortcut) }
+  claim if drive.well_known.is_empty() { safety.are_safe_together(drive, result) }
   claim drives.are_well_placed(drive, result)
 
   ranking = ranks.ranking(drive)
@@ -51,5 +52,6 @@ pub fn allowed(drive: Drive, sources: Sources, prices: Prices, wants: [Want]) ->
     }
   }
 
+  proof if drive.well_known.is_empty() { ranks.permitted_are_safe(drive, ranking, shortcuts) }
   shortcuts
 }

@@ -14,6 +14,7 @@ type Search {
   prices: Prices,
   frequencies: Map<PlaceId, Int>,
   allowed: List<Shortcut>,
+  can_loop: Bool,    // whether allowed shortcuts may make a loop together
   sources: Sources,  // of the whole drive, since a loop may go anywhere
 }
 
@@ -92,6 +93,7 @@ fn Search.in_saving_order(self, take waiting: List<Shortcut>) -> List<Shortcut> 
 }
 
 fn Search.new(drive: Drive, prices: Prices, wants: [Want]) -> Search {
+  claim result.can_loop or safety.are_safe_together(drive, result.allowed)
   claim drives.are_well_placed(drive, result.allowed)
 
   is_useful = candidates.leads_to_any(drive, wants.map(want => want.place) + drive.well_known)
@@ -106,7 +108,14 @@ fn Search.new(drive: Drive, prices: Prices, wants: [Want]) -> Search {
   for want in wants { frequencies.get_or_insert(want.place, 0) += want.frequency }
   sources = Sources(drive)
   allowed = candidates.allowed(drive, sources, prices, wants)
-  Search { drive: Drive { places, starts: drive.starts }, prices, frequencies, allowed, sources }
+  Search {
+    drive: Drive { places, starts: drive.starts },
+    prices,
+    frequencies,
+    allowed,
+    can_loop: not drive.well_known.is_empty(),
+    sources,
+  }
 }
 
 // Returns the shortcut that lowers the total the most once `chosen` are there, if any lowers it.
@@ -143,7 +152,7 @@ fn Search.best_after(self, chosen: [Shortcut]) -> Offer? {
 
     clutter = @total(cluttered) - total
     arrival = @cost_through(drive, now, host.folder)
-    leads_back = @sources.leading_to(host.folder, chosen)
+    leads_back = if @can_loop { @sources.leading_to(host.folder, chosen) } else { Set<PlaceId>() }
     for target in host.targets {
       if leads_back.has(target) { continue }
       files = onward.get(target) else panic("every target was explored")

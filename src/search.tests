@@ -135,7 +135,7 @@ fn expect_best_offers(drive: Drive, prices: Prices, wants: [Want]) {
 test "no offer makes a loop with the shortcuts that are already there" {
   var drive = drive_of(["a/b/c/one", "a/b/c/two"])
   wants = [want(drive, "a/b/c/one", 5), want(drive, "a/b/c/two", 5)]
-  samples.add(edit drive, "a/b/c/desk", :folder)
+  drive.well_known = [samples.add(edit drive, "a/b/c/desk", :folder)]
   search = Search(drive, usual, wants)
   expect search.best_after([])?.shortcut == shortcut(drive, "", "a/b/c")
   expect search.best_after([shortcut(drive, "a/b/c/desk", "")])?.shortcut
