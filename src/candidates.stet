@@ -23,7 +23,11 @@ pub fn leads_to_any(drive: Drive, goals: [PlaceId]) -> List<Bool> {
 
 // Those with the same target are next to each other.
 pub fn allowed(drive: Drive, sources: Sources, prices: Prices, wants: [Want]) -> List<Shortcut> {
-  claim every shortcut in result { safety.does_no_harm(drive, shortcut) }
+  proved require sources.are_of(drive)
+  claim every shortcut in result {
+    shortcut.target < drive.places.size and safety.does_no_harm(drive, shortcut)
+  }
+
   claim if drive.well_known.is_empty() { safety.are_safe_together(drive, result) }
   claim drives.are_well_placed(drive, result)
 
@@ -43,15 +47,42 @@ pub fn allowed(drive: Drive, sources: Sources, prices: Prices, wants: [Want]) ->
 
       // The folder leads to the target, so their ranks are the same just if the target leads back.
       shortcut = Shortcut { folder: step.folder, target }
-      if ranking.permits(shortcut) { shortcuts.push(shortcut) }
+      if not ranking.permits(shortcut) { continue }
+      proof ranks.permitted_is_safe(drive, ranking, shortcut)
+      shortcuts.push(shortcut)
     }
 
     for (folder, leads_back) in well_known {
       if leads_back.has(target) or route.any(step => step.folder == folder) { continue }
+      proof is_safe_alone(drive, sources, ranking, leads_back, Shortcut { folder, target })
       shortcuts.push(Shortcut { folder, target })
     }
   }
 
   proof if drive.well_known.is_empty() { ranks.permitted_are_safe(drive, ranking, shortcuts) }
   shortcuts
+}
+
+proof fn is_safe_alone(
+  drive: Drive,
+  sources: Sources,
+  ranking: ranks.Ranking,
+  leads_back: Set<PlaceId>,
+  shortcut: Shortcut,
+) {
+  require sources.are_of(drive), sources.have_no_way_into(leads_back, [])
+  require leads_back.has(shortcut.folder), not leads_back.has(shortcut.target)
+  require ranks.is_ranked(drive, ranking), ranking.is_in_sight(shortcut.target)
+  claim safety.does_no_harm(drive, shortcut)
+
+  prove every trail: safety.Trail {
+    if safety.starts_at(drive, trail, shortcut.target) {
+      every place in trail.places {
+        place != shortcut.folder and drive.places[place].kind is not :unseen
+      }
+    }
+  } by {
+    loops.never_comes_back(drive, sources, leads_back, trail.places, trail.places.size)
+    ranks.stays_in_sight(drive, ranking, shortcut.target, trail)
+  }
 }

@@ -17,6 +17,7 @@ type Search {
   can_loop: Bool,    // whether allowed shortcuts may make a loop together
   sources: Sources,  // of the whole drive, since a loop may go anywhere
 }
+  claim every shortcut in @allowed { shortcut.target < @sources.by_place.size }
 
 type Offer { shortcut: Shortcut, saving: i128 }
 
@@ -33,6 +34,7 @@ pub fn choose(drive: Drive, prices: Prices, wants: [Want], limit: Size) -> List<
 
   search = Search(drive, prices, wants)
   var chosen = List<Shortcut>()
+  proof loops.none_make_no_loop(drive, search.sources)
 
   // This ends, since each change lowers the total, or keeps it with fewer shortcuts.
   loop {
@@ -48,12 +50,22 @@ pub fn choose(drive: Drive, prices: Prices, wants: [Want], limit: Size) -> List<
       is_settled = false
     }
 
-    if is_settled { return search.in_saving_order(chosen) }
+    if is_settled { break }
   }
+
+  spec unordered = chosen
+  ordered = search.in_saving_order(chosen)
+  proof if search.can_loop {
+    loops.fewer_make_no_loop(search.sources, unordered, ordered)
+    loops.are_safe_together(drive, search.sources, ordered)
+  }
+
+  ordered
 }
 
 spec fn Search.allows(self, shortcuts: [Shortcut]) -> Bool {
-  every shortcut in shortcuts { @allowed.has(shortcut) }
+  (every shortcut in shortcuts { @allowed.has(shortcut) })
+    and if @can_loop { loops.make_no_loop(@sources, shortcuts) }
 }
 
 spec fn Search.allows_all_of(self, host: Host) -> Bool {
@@ -66,6 +78,7 @@ fn Search.reconsider(self, chosen: [Shortcut], position: Size) -> List<Shortcut>
 
   total = @total_with(chosen)
   var revised = chosen[..position] + chosen[position + 1..]
+  proof if @can_loop and @allows(chosen) { loops.fewer_make_no_loop(@sources, chosen, revised) }
   loss = @total_with(revised) - total
   if @best_after(revised) is some(offer) and offer.saving > loss {
     revised.push(offer.shortcut)
@@ -93,6 +106,8 @@ fn Search.in_saving_order(self, take waiting: List<Shortcut>) -> List<Shortcut> 
 }
 
 fn Search.new(drive: Drive, prices: Prices, wants: [Want]) -> Search {
+  claim result.sources.are_of(drive)
+  claim every shortcut in result.allowed { safety.does_no_harm(drive, shortcut) }
   claim result.can_loop or safety.are_safe_together(drive, result.allowed)
   claim drives.are_well_placed(drive, result.allowed)
 
@@ -126,6 +141,7 @@ fn Search.new(drive: Drive, prices: Prices, wants: [Want]) -> Search {
 // So folders are tried in order of what they could save with no clutter, until none could win.
 fn Search.best_after(self, chosen: [Shortcut]) -> Offer? {
   claim if result is some(offer) { @allowed.has(offer.shortcut) }
+  claim if @allows(chosen) and result is some(offer) { @allows(chosen + [offer.shortcut]) }
 
   var drive = @drive_with(chosen)
   now = routes.explore(drive, @prices)
@@ -158,6 +174,13 @@ fn Search.best_after(self, chosen: [Shortcut]) -> Offer? {
       files = onward.get(target) else panic("every target was explored")
       saving = gain(files, cluttered, arrival) - clutter
       if saving > (best?.saving else 0) {
+        proof if @can_loop and @allows(chosen) {
+          loops.one_more_makes_no_loop(@sources, chosen, leads_back, Shortcut {
+            folder: host.folder,
+            target,
+          })
+        }
+
         best = Offer { shortcut: Shortcut { folder: host.folder, target }, saving }
       }
     }

@@ -23,7 +23,7 @@ pub proof fn permitted_are_safe(drive: Drive, ranking: Ranking, shortcuts: [Shor
   }
 }
 
-proof fn permitted_is_safe(drive: Drive, ranking: Ranking, shortcut: Shortcut) {
+pub proof fn permitted_is_safe(drive: Drive, ranking: Ranking, shortcut: Shortcut) {
   require is_ranked(drive, ranking), ranking.permits(shortcut)
   claim safety.does_no_harm(drive, shortcut)
 
@@ -32,4 +32,13 @@ proof fn permitted_is_safe(drive: Drive, ranking: Ranking, shortcut: Shortcut) {
       every place in trail.places { ranking.ranks[place] <= ranking.ranks[shortcut.target] }
     }
   }
+}
+
+pub proof fn stays_in_sight(drive: Drive, ranking: Ranking, start: PlaceId, trail: safety.Trail) {
+  require is_ranked(drive, ranking),
+    ranking.is_in_sight(start),
+    safety.starts_at(drive, trail, start)
+  claim every place in trail.places { drive.places[place].kind is not :unseen }
+
+  prove every place in trail.places { ranking.ranks[place] <= ranking.ranks[start] }
 }

@@ -27,3 +27,47 @@ proof fn goes_one_further(drive: Drive, start: Int, place: Int, next: Int) {
     ends_where_it_ends(drive, Trail { places: trail.places + [next] })
   }
 }
+
+// Shortcuts only lead to targets, so with them in place there's nothing new beyond those targets.
+pub proof fn meets_nothing_unseen(
+  drive: Drive,
+  changed: Drive,
+  shortcuts: [Shortcut],
+  first: Shortcut,
+  trail: Trail,
+) {
+  require has_no_other_ways(changed, drive, shortcuts)
+  require every shortcut in shortcuts { does_no_harm(drive, shortcut) }
+  require shortcuts.has(first), starts_at(changed, trail, first.target)
+  claim every place in trail.places { changed.places[place].kind is not :unseen }
+
+  prove every i in 0..trail.places.size { drive.places[trail.places[i]].kind is not :unseen } by {
+    is_beyond_a_target(drive, changed, shortcuts, first, trail, i)
+  }
+}
+
+proof fn is_beyond_a_target(
+  drive: Drive,
+  changed: Drive,
+  shortcuts: [Shortcut],
+  first: Shortcut,
+  trail: Trail,
+  i: Int,
+) {
+  require has_no_other_ways(changed, drive, shortcuts)
+  require shortcuts.has(first), starts_at(changed, trail, first.target), 0 <= i < trail.places.size
+  claim any shortcut in shortcuts { leads_on_to(drive, shortcut.target, trail.places[i]) }
+
+  place = trail.places[i]
+  ends_where_it_ends(drive, Trail { places: [place] })
+  if i > 0 and any way in drive.places[trail.places[i - 1]].ways { way.to == place } {
+    is_beyond_a_target(drive, changed, shortcuts, first, trail, i - 1)
+    prove every shortcut in shortcuts {
+      if leads_on_to(drive, shortcut.target, trail.places[i - 1]) {
+        leads_on_to(drive, shortcut.target, place)
+      }
+    } by {
+      goes_one_further(drive, shortcut.target, trail.places[i - 1], place)
+    }
+  }
+}
