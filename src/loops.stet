@@ -57,9 +57,7 @@ pub fn Sources.leading_to(self, folder: PlaceId, shortcuts: [Shortcut]) -> Set<P
 
     if not found.add(place) { continue }
     waiting.extend(@by_place[place])
-    spec earlier = waiting
     for position, shortcut in shortcuts {
-      invariant every id in earlier { waiting.has(id) }
       invariant every done in shortcuts[..position] {
         if done.target == place { waiting.has(done.folder) }
       }

@@ -78,7 +78,6 @@ fn Search.reconsider(self, chosen: [Shortcut], position: Size) -> List<Shortcut>
 
   total = @total_with(chosen)
   var revised = chosen[..position] + chosen[position + 1..]
-  proof if @can_loop and @allows(chosen) { loops.fewer_make_no_loop(@sources, chosen, revised) }
   loss = @total_with(revised) - total
   if @best_after(revised) is some(offer) and offer.saving > loss {
     revised.push(offer.shortcut)

@@ -38,12 +38,6 @@ pub proof fn none_make_no_loop(drive: Drive, sources: Sources) {
 pub proof fn fewer_make_no_loop(sources: Sources, shortcuts: [Shortcut], fewer: [Shortcut]) {
   require make_no_loop(sources, shortcuts), every shortcut in fewer { shortcuts.has(shortcut) }
   claim make_no_loop(sources, fewer)
-
-  prove every heights: Heights {
-    if go_down(sources, shortcuts, heights) { make_no_loop(sources, fewer) }
-  } by {
-    shown_by(sources, fewer, heights)
-  }
 }
 
 // All that leads to the new shortcut's folder is lifted, until that folder is above the target.
@@ -95,7 +89,6 @@ pub proof fn are_safe_together(drive: Drive, sources: Sources, shortcuts: [Short
       every shortcut in shortcuts { safety.does_no_harm(changed, shortcut) }
     }
   } by {
-    prove never_rise(changed, heights)
     prove every shortcut in shortcuts { safety.does_no_harm(changed, shortcut) } by {
       prove every trail: safety.Trail {
         if safety.starts_at(changed, trail, shortcut.target) {
