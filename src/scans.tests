@@ -485,3 +485,13 @@ test "a folder that's outside the drive or mounted twice can't be allowed" {
     expect hosts_in(scan_with(Folders { allowed: [".", "m"] }, ["shared/rates"])) == ["", "a"]
   }
 }
+
+test "on a disk that ignores case, an option's real path may be spelled unlike the survey's" {
+  make_files(["d/a/b/c/sheet"])
+  var scanner = Scanner { found: scan_for([]), shows_hidden: false }
+  listed = scanner.folder_at(existing("d/a/b"), "a/b", "a/b")
+  given = Given { option: "", typed: "A/B", path: "A/B", identity: identity(existing("d/a/b")) }
+  expect scanner.listed_place(given) == listed
+  scanner.keep_shortcuts_to(Zones([], [given]))
+  expect hosts_in(scanner.found) == ["", "a"]
+}
