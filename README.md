@@ -53,8 +53,21 @@ After two lines on what was surveyed, that prints:
 | `-n N`, `--limit N` | 5 | The most shortcuts to propose |
 | `--folder-cost N` | 10 | The effort of opening a folder |
 | `--name-cost N` | 1 | The effort of scanning a name |
+| `--start FOLDER` | | Staff can open this folder directly, so a route may begin there |
+| `--in FOLDER` | | Shortcuts may go in this folder and below it, and staff know to look in it |
+| `--not-in FOLDER` | | No shortcut goes in this folder or below it |
 | `--hidden` | | People see the names that start with a dot |
 | `--script` | | Print a shell script that makes the shortcuts, in place of the report |
+
+`--start`, `--in` and `--not-in` may be repeated, in any order. FOLDER is named from the top of DRIVE,
+where `.` is the top, or by its absolute path. It may go through links, and means the real folder.
+
+    shortcuts drive wanted.csv --start Finance --in Finance --not-in Finance/2027
+
+A folder obeys the nearest `--in` or `--not-in` at or above it on its real path. If there's none, it's
+allowed only when no `--in` was given. Neither limits where routes go or where shortcuts lead. A FOLDER
+is refused if it's missing, isn't a folder, is outside the drive or is given to both, and by `--start`
+and `--in` if the survey couldn't list it. The report names each one under its line of prices.
 
 To make the shortcuts, read the script, and have someone who may change the drive run it:
 
@@ -66,17 +79,20 @@ options, the list or the drive can't be used, and 3 if output was lost. A closed
 
 ## How it chooses
 
-A route starts at the top of the drive, and pays for each folder that it opens and every name shown
-there. People are taken to use the cheapest route, through links too.
+A route begins at the top of the drive or at a start, and pays for each folder that it opens and every
+name shown there. People are taken to use the cheapest route, through links too. One that begins at a
+start is shown as `from Finance: 2027 > Budget > plan.ods`.
 
 A shortcut goes in a folder on today's route to its target, which is a wanted file or a folder that
-leads to one. It adds a name for everyone who opens that folder, which is its clutter. The survey
-takes the shortcut that saves the most after clutter, prices everything again, and repeats. Then it
-drops or replaces any that the later ones have overtaken. It doesn't try every combination, so a
+leads to one. A folder that `--in` names may hold one even if it's off that route. A shortcut adds a
+name for everyone who opens its folder, which is its clutter. The survey takes the shortcut that saves
+the most after clutter and makes no loop with the others, prices everything again, and repeats. Then
+it drops or replaces any that the later ones have overtaken. It doesn't try every combination, so a
 better set may exist. Each shortcut is credited only with what it saves after those listed above it.
 
 On a drive of a million names that's already in the disk cache, with 1,000 wanted files, five
-shortcuts take about 4 seconds and 160 MB. Two hundred take about 25 seconds.
+shortcuts take about 4 seconds and 170 MB, even with ten of each folder option. Two hundred take about
+25 seconds, or 45 with those options.
 
 ## What's proved, and what isn't
 
@@ -84,8 +100,8 @@ The proofs are about the drive as the scan found it, and the figures before they
 cover the runs that finish, and don't show that every run does.
 
 Proved:
-- Each route can be followed from the top to its file, by names that aren't hidden, and no other such
-  route is cheaper.
+- Each route can be followed from the top or a start to its file, by names that aren't hidden, and no
+  such route from any of them is cheaper.
 - Each total is the sum of the routes' costs times their frequencies, and each cost is the price of
   the folders that the route opens and the names that they show.
 - The figures after are for the same drive with one more link, and one more name to scan, for each
@@ -101,9 +117,11 @@ Proved:
 
 Only tested:
 - That the shortcuts are worth having, since a search that chose none would pass the proofs. Every
-  safe one along today's routes is considered, each choice is the best at its turn, and no one
-  shortcut could be spared or swapped for a better one. These are compared with a slow model on
-  generated drives.
+  safe one along today's routes or in a folder that `--in` names is considered, each choice is the best
+  at its turn that's safe with the others, and no one shortcut could be spared or safely swapped for a
+  better one. These are compared with a slow model on generated drives.
+- Finding the folders that the options name, and working out which folders `--in` and `--not-in` rule
+  out. The proofs take the starts, and the folders that are ruled out, from the scan.
 - The scan itself: resolving links, noticing broken ones, telling places apart, finding what's
   readable, and ruling out folders that are outside the drive, mounted twice or too deep for a
   shortcut. Second disks, bind mounts and disks that ignore case are only simulated.
@@ -111,6 +129,7 @@ Only tested:
 - Naming the shortcuts. The proofs take a new link to change nothing else, so they rely on its name
   being free, and on its not bringing a broken link back to life.
 
-test/apply.py surveys 260 random real drives, with symbolic links, hard links, hidden names and
-folders that were moved out, at various prices. It follows each printed route on the disk, makes the
-links one at a time to check each saving, and takes each away again to see that it was needed.
+test/apply.py surveys 400 random real drives, with symbolic links, hard links, hidden names and
+folders that were moved out, at various prices. On 140 it draws folder options too, in any spelling
+and order. It follows each printed route on the disk, makes the links one at a time to check each
+saving and each folder, and takes each away again to see that it was needed.

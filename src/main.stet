@@ -10,8 +10,9 @@ import ./script
 import ./search
 import ./wanted
 
-// Prices browsing from the top of DRIVE to each file in WANTED, a CSV file with the columns file
-// and frequency, and proposes the shortcuts that would save the most. It changes nothing.
+// Prices browsing through DRIVE to each file in WANTED, a CSV file with the columns file and
+// frequency, and proposes the shortcuts that would save the most. It changes nothing. A FOLDER is
+// named from the top of DRIVE, or by its absolute path.
 data Options {
   drive: cli.File,
   wanted: cli.FileOrDash,
