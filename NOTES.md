@@ -1,14 +1,14 @@
 # Notes
 
 ## Open questions
-The ticket for `--start`, `--in` and `--not-in` left these open, so they were decided here.
+The ticket for naming shortcuts by their paths left these open, so they were decided here.
 
-- **Should `--in` refuse a folder that has no route?** It doesn't. A hidden folder that no start or
-  link leads to is accepted, but gets no shortcuts, since nobody could open it. To use it, give it
-  to `--start` too. The alternative is to exit with 2.
-- **Are a folder's two mounts one folder?** For `--in` and `--not-in` they are, so giving one to each
-  is refused. A start is just the path that was given. The alternative is to accept the pair, which
-  would change no proposal, since such a folder takes no shortcuts.
+- **Will a name that starts with a dot do?** Only with `--hidden`. Otherwise staff wouldn't see
+  ".team - plan.ods", and its routes couldn't be followed (rule 5), so it's "Shortcut to plan.ods".
+  The alternative is to drop the dot, but the ticket says to spell names as they are.
+- **Will a name that a broken link mentions do?** No, as for "Shortcut to NAME". The link could come
+  back to life and make a loop (rule 1). That goes for a broken link anywhere on the drive. The
+  alternative is to work out just which folder each one looks in.
 
 ## Rules that must always hold
 1. No proposed shortcut lets me browse in a circle, back to the folder that it's in, whether alone
@@ -22,6 +22,9 @@ The ticket for `--start`, `--in` and `--not-in` left these open, so they were de
 6. I get no more shortcuts than I asked for, and none that I'd be as well off without.
 7. The survey changes nothing on the drive.
 8. No shortcut is put in a folder that I ruled out, however I spell it and whatever links lead there.
+9. No two shortcuts in a folder have the same name, even ignoring case, and none takes a name that's
+   already there.
+10. The script makes each shortcut under the name that the report gives it.
 
 ## Other rules
 - Where routes tie, even from different starts, only one counts as today's.
@@ -36,6 +39,10 @@ The ticket for `--start`, `--in` and `--not-in` left these open, so they were de
   as the list spells it or as it really is. Any other folder outside is listed as not surveyed, and
   a cheaper route through it is missed.
 - An empty FOLDER counts as missing. One that can't be examined is refused too, even by `--not-in`.
+- `--in` accepts a hidden folder that no start or link leads to, but puts no shortcuts there unless
+  it's given to `--start` too.
+- For `--in` and `--not-in`, a folder's two mounts are one folder, so giving one to each is refused. A
+  start is just the path that was given.
 - Only symbolic links and hard links count as existing links. A Windows .lnk or a .desktop file is an
   ordinary file.
 - A hidden name isn't scanned or browsed through, but it's still searched for loops and broken links.
@@ -54,9 +61,17 @@ The ticket for `--start`, `--in` and `--not-in` left these open, so they were de
   shortcut is put in it or below it, though one may lead there.
 - Other disks that are mounted inside the drive are surveyed. Anything whose path is over 4,093
   bytes is listed as not surveyed, and no shortcut is put in a folder whose path is over 3,837.
-- A shortcut is called "Shortcut to NAME". It gets a number if that name is taken in any case, or if
-  a broken link mentions it, even by way of broken links outside the drive. Its target is relative,
-  unless it's outside the drive or would be too long.
+- Proposed shortcuts in one folder whose targets have the same name are each called by the fewest
+  names from the end of the target's real path that none of the others ends with, or else by all of
+  them, joined with " - ". For a target outside the drive, that's its absolute path.
+- Those names are compared without regard to case, or to how an accented letter is encoded. Spaces
+  count.
+- Any other shortcut is called "Shortcut to NAME", and so is one whose path's name is taken, hidden
+  or over 255 bytes on the disk. It gets a number if that's taken too.
+- A name is taken if it's in the folder, if a shortcut above in the report has it there, or if a
+  broken link mentions it, even by way of broken links outside the drive. Case, the encoding of
+  accents and spaces at either end make no difference.
+- A shortcut's target is relative, unless it's outside the drive or would be too long.
 - A folder needn't be writable by whoever runs the survey to be proposed for a shortcut.
 - Rarely, shortcuts only pay together. Then the first is shown with a saving of zero or less, and a
   line that says so.
