@@ -98,5 +98,9 @@ pub fn join(folder: Str, name: Str) -> Text {
   if folder.is_empty() or folder == "/" { "{folder}{name}" } else { "{folder}/{name}" }
 }
 
+pub fn is_hidden_name(name: Str, shows_hidden: Bool) -> Bool {
+  name.starts_with(".") and not shows_hidden
+}
+
 // Takes a real path, spelled as `Place.path` is.
 pub fn is_outside(path: Str) -> Bool { path.starts_with("/") }

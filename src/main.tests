@@ -605,3 +605,14 @@ test "a folder that --in names gets no shortcuts if nobody can open it" with sce
       .contains("after   from .team: [Shortcut to plan.ods]\n")
   })
 }
+
+test "a shortcut's name starts with a dot only if people see such names" with scenarios {
+  files: List<Text> = [".team/a/b/plan.ods", "Fire/a/b/plan.ods"]
+  with_files(files, files.map(file => "{file},10"), () => {
+    command = "drive wanted.csv --start .team --in . --not-in .team"
+    plain = run_command(command).stdout
+    expect plain.contains("after   [Shortcut to plan.ods]\n")
+    expect plain.contains("after   [Fire - a - b - plan.ods]\n")
+    expect run_command("{command} --hidden").stdout.contains("after   [.team - a - b - plan.ods]\n")
+  })
+}

@@ -28,6 +28,7 @@ pub fn plan(
   wants: [Want],
   shortcuts: [Shortcut],
   broken_targets: [Text],
+  shows_hidden: Bool = false,
 ) -> Plan {
   proved require safety.are_safe_together(drive, shortcuts)
   claim result.proposals.map(proposal => proposal.shortcut) == shortcuts
@@ -63,6 +64,7 @@ pub fn plan(
   claim result.after == survey(result.drive, prices, wants)
 
   before = survey(drive, prices, wants)
+  path_names = links.path_names(drive, shortcuts)
   var changed = drive, after = before, proposals = List<Proposal>()
   spec var stages: List<Drive> = [drive]
   for done, shortcut in shortcuts {
@@ -86,7 +88,7 @@ pub fn plan(
       )
     }
 
-    name = links.name_for(changed, shortcut, broken_targets)
+    name = links.name_for(changed, shortcut, path_names[done], broken_targets, shows_hidden)
     changed.add_shortcut(shortcut, name)
     next = survey(changed, prices, wants)
     saving = after.total - next.total

@@ -14,7 +14,22 @@ test "two shortcuts in one folder get different names" {
   drive = drive_of(["a/b/sheet", "x/y/sheet"])
   wants = [want(drive, "a/b/sheet", 1), want(drive, "x/y/sheet", 1)]
   made = plan(drive, usual, wants, search.choose(drive, usual, wants, 2), [])
-  expect made.proposals.map(each => copy each.name) == ["Shortcut to sheet", "Shortcut 2 to sheet"]
+  expect made.proposals.map(each => copy each.name) == ["b - sheet", "y - sheet"]
+}
+
+test "names are given in the report's order, so those above count as taken" {
+  files: List<Str> = [
+    "a - b/c/sheet", "a/b - c/sheet", "x/c/sheet", "A - B/C/sheet", "a - B/c/Sheet",
+  ]
+  drive = drive_of(files)
+  made = plan(drive, usual, [], files.map(file => shortcut(drive, "", file)), [])
+  expect made.proposals.map(each => copy each.name) == [
+    "a - b - c - sheet",
+    "b - c - sheet",
+    "x - c - sheet",
+    "Shortcut to sheet",
+    "Shortcut 2 to Sheet",
+  ]
 }
 
 test "whatever the search chooses keeps the rules" (sample: Sample, limit: samples.Small) {

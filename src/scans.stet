@@ -137,7 +137,7 @@ fn Scanner.list(edit self, folder: PlaceId) {
   if FileInfo.check_access(on_disk, :execute) is :failed(reason) { fail io.error(on_disk, reason) }
 
   for name in names {
-    is_hidden = name.starts_with(".") and not @shows_hidden
+    is_hidden = drives.is_hidden_name(name, @shows_hidden)
     if not is_hidden { @found.drive.places[folder].shown_names += 1 }
 
     path = drives.join(folder_path, name)
