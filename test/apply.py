@@ -2,6 +2,7 @@
 """Surveys random real drives, makes the proposed shortcuts, and checks the report against the disk."""
 import collections
 import csv
+import multiprocessing
 import os
 import pathlib
 import random
@@ -51,6 +52,30 @@ def make_drive(top, rng, moves):
         spelled = rng.choice([os.path.abspath(target), os.path.relpath(target, realpath(folder))])
         os.symlink(spelled, f"{folder}/{rng.choice(['', '.'])}link {n}")
     return wanted
+
+
+def make_namesakes(top, rng):
+    """Like make_drive, with so few names that they repeat. Some that a shortcut would like are
+    taken, or mentioned by a broken link."""
+    folders = ["Fire", "FIRE", "-it's", "Fire - Fire", ".team", "é" * 124, "\udce9" * 248]
+    wanted, ending = {}, rng.choice([["plan"], ["plan"], ["Budget", "plan"]])
+    for n in range(6):
+        names = ["a", "b", "c"][: rng.randrange(4)] + rng.choices(folders, k=rng.randrange(1, 3))
+        names += [rng.choice([name, name, name.upper(), "memo"]) for name in ending]
+        path = "/".join([top] + names)
+        os.makedirs(os.path.dirname(path), exist_ok=True)
+        for file in [path] + [f"{path} {more}" for more in range(2 * len(ending) - 2)]:
+            open(file, "w").close()
+            wanted[file] = rng.randrange(20, 30)
+        if ".team" in names:
+            above = "/".join([top] + names[: names.index(".team")])
+            os.symlink(".team", f"{above}/team {n}")
+        liked = " - ".join(names[-len(ending) - 1 :][:2])
+        if len(os.fsencode(liked)) <= 255 and rng.random() < 0.2:
+            open(f"{top}/{liked.upper()}", "w").close()
+        elif len(os.fsencode(liked)) <= 255 and rng.random() < 0.2:
+            os.symlink(os.path.abspath(f"{top}/{liked}"), f"{path} link {n}")
+    return list(wanted.items())
 
 
 def identity(path):
@@ -188,6 +213,48 @@ def check_shortcut(link, browser, top, wanted):
     os.symlink(target, link)
 
 
+def check_names(made, top, mentioned, sees_hidden):
+    """Each link has the name that a slow, plain reading of the rules gives it."""
+
+    def target_names(link):
+        path = realpath(link)
+        return (os.path.relpath(path, realpath(top)) if is_inside(path, top) else path[1:]).split("/")
+
+    def ending(link, count):
+        return [name.casefold() for name in target_names(link)[-count:]]
+
+    for position, link in enumerate(made):
+        folder, name = os.path.split(link)
+        there = [each for each in os.listdir(folder) if f"{folder}/{each}" not in made[position:]]
+        there = {each.casefold() for each in there}
+        assert name.casefold() not in there
+
+        names, choices = target_names(link), []
+        others = [each for each in made if each != link and os.path.dirname(each) == folder]
+        if others := [each for each in others if ending(each, 1) == ending(link, 1)]:
+            counts = range(1, len(names) + 1)
+            enough = [n for n in counts if all(ending(each, n) != ending(link, n) for each in others)]
+            new = " - ".join(names[-min(enough, default=len(names)) :])
+            faults = {
+                "too long": len(os.fsencode(new)) > 255,
+                "hidden": new[0] == "." and not sees_hidden,
+                "taken": new.casefold() in there,
+                "mentioned": new.casefold() in mentioned,
+            }
+            met.update({f"path names that are {fault}": int(has) for fault, has in faults.items()})
+            choices = [] if any(faults.values()) else [new]
+            met["path names"] += len(choices)
+            met["path names of folders"] += len(choices) * os.path.isdir(link)
+
+        # A name that's too long loses its start. Each byte that isn't UTF-8 counts as four there.
+        for prefix in ["Shortcut to "] + [f"Shortcut {n} to " for n in range(2, 20)]:
+            own = names[-1]
+            while len(re.sub("\udce9", "four", prefix + own).encode()) > 255:
+                own = own[1:]
+            choices.append(prefix + own)
+        assert name == next(each for each in choices if each.casefold() not in there | mentioned)
+
+
 def pick_folders(top, rng):
     """Returns real folders for --start, --in and --not-in."""
     folders = sorted(realpath(above) for above, _, _ in os.walk(top))
@@ -229,17 +296,20 @@ def check_folders(report, made, top, groups):
 
 def check(seed):
     top, rng = f"drive {seed}", random.Random(seed)
-    listed = make_drive(top, rng, moves=0 if seed < 200 or 260 <= seed < 360 else 1 + seed % 2)
-    with open("wanted.csv", "w", encoding="utf-8", errors="surrogateescape", newline="") as file:
+    if seed < 400:
+        listed = make_drive(top, rng, moves=0 if seed < 200 or 260 <= seed < 360 else 1 + seed % 2)
+    else:
+        listed = make_namesakes(top, rng)
+    with open(f"{top}.csv", "w", encoding="utf-8", errors="surrogateescape", newline="") as file:
         rows = [(os.path.relpath(path, top), frequency) for path, frequency in listed]
         csv.writer(file).writerows([("file", "frequency")] + rows)
 
-    limit, prices = rng.choice([1, 2, 4, 4, 8]), DEFAULT_PRICES
-    command = [PROGRAM, top, "wanted.csv", "--limit", str(limit)]
+    limit, prices = rng.choice([1, 2, 4, 4, 8]) if seed < 400 else 6, DEFAULT_PRICES
+    command = [PROGRAM, top, f"{top}.csv", "--limit", str(limit)]
     if seed % 3 != 0:
         prices = rng.choice([0, 1, 3, 25, 65_535]), rng.choice([0, 1, 2, 7, 65_535])
         command += ["--folder-cost", str(prices[0]), "--name-cost", str(prices[1])]
-    groups = pick_folders(top, rng) if seed >= 260 else ([], [], [])
+    groups = pick_folders(top, rng) if 260 <= seed < 400 or seed >= 480 else ([], [], [])
     on_the_way = set().union(*(folders_above(path) | folders_above(realpath(path)) for path, _ in listed))
     browser = Browser(prices, seed % 4 == 0, lambda at: is_inside(at, top) or at in on_the_way, groups[0])
     if browser.sees_hidden:
@@ -267,6 +337,8 @@ def check(seed):
     paths += [f"{folder}/{name}" for folder in listed_outside for name in os.listdir(folder)]
     broken = [spelled(path, top) for path in paths if not os.path.exists(path)]
     assert sorted(reported(" -> .*, which is missing")) == sorted(broken)
+    targets = [os.readlink(path) for path in paths if not os.path.exists(path)]
+    mentioned = {name.casefold() for target in targets for name in target.split("/")}
     no_route = [printed(os.path.relpath(path, top)) for path in left_out]
     assert reported(": no route leads to it from the top") == no_route
     met["broken links"] += len(broken)
@@ -280,14 +352,23 @@ def check(seed):
     assert saved == before - sum(browser.efforts(top, wanted))
     assert len(made) <= limit
     check_folders(report, made, top, groups)
+    check_names(made, top, mentioned, browser.sees_hidden)
+    assert sum(not os.path.exists(path) for path in paths) == len(broken)
     for link in made:
         check_shortcut(link, browser, top, wanted)
 
 
-for seed in range(400):
+def met_by(seed):
+    met.clear()
     try:
         check(seed)
     except Exception:
-        print(f"seed {seed} failed")
+        print(f"seed {seed} failed", flush=True)
         raise
+    return met.copy()
+
+
+with multiprocessing.get_context("fork").Pool(4) as pool:
+    for counts in pool.imap(met_by, range(500)):
+        met.update(counts)
 assert met["shortcuts"] > 400 and min(met.values()) >= 20, met
