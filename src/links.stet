@@ -37,6 +37,10 @@ fn shared_at_end(a: [Text], b: [Text]) -> Size {
   shared
 }
 
+pub spec fn is_new_to(names: [Text], name: Text) -> Bool {
+  every other in names { unicode.name_key(other) != unicode.name_key(name) }
+}
+
 // Returns a name that's free in the shortcut's folder, even on a disk that ignores case. That's
 // `path_name` if it will do, and otherwise "Shortcut to NAME".
 //
@@ -49,9 +53,20 @@ pub fn name_for(
   broken_targets: [Text],
   shows_hidden: Bool,
 ) -> Text {
+  claim is_new_to(drive.places[shortcut.folder].names, result)
+  claim shows_hidden or not result.starts_with(".")
+
   var taken = Set.of(drive.places[shortcut.folder].names.map(name => unicode.name_key(name)))
+  spec present = taken
+  prove every name in drive.places[shortcut.folder].names { present.has(unicode.name_key(name)) }
   for broken in broken_targets {
-    for name in broken.split('/') { taken.add(unicode.name_key(name)) }
+    invariant taken.has_all(present)
+
+    for name in broken.split('/') {
+      invariant taken.has_all(present)
+
+      taken.add(unicode.name_key(name))
+    }
   }
 
   if path_name is some(name)

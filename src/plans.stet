@@ -1,5 +1,6 @@
 // Works out what the chosen shortcuts save, by surveying the drive again after each one. None of
 // the search's own figures are used.
+import unicode
 import ./drives { Drive, Shortcut }
 import ./links
 import ./routes { Prices }
@@ -46,6 +47,12 @@ pub fn plan(
     drives.adds_only(result.stages[i], result.stages[i + 1], proposal.shortcut, proposal.name)
   }
 
+  // No shortcut has a name that its folder already held, or another's there, even ignoring case.
+  claim have_free_names(drive, result.proposals)
+
+  // The routes take each shortcut to be in view, and its name doesn't hide it.
+  claim every proposal in result.proposals { shows_hidden or not proposal.name.starts_with(".") }
+
   // Each shortcut is credited with just the difference that it makes, after those above it.
   claim every i, proposal in result.proposals {
     is_credited(
@@ -74,6 +81,7 @@ pub fn plan(
     invariant every i, proposal in proposals { proposal.shortcut == shortcuts[i] }
     invariant safety.has_no_other_ways(changed, drive, shortcuts)
     invariant stages[0] == drive and stages[done] == changed
+    invariant have_free_names(drive, proposals) and holds_names(changed, drive, proposals)
     invariant after == survey(changed, prices, wants)
     invariant every i, proposal in proposals {
       drives.adds_only(stages[i], stages[i + 1], proposal.shortcut, proposal.name)
@@ -120,6 +128,29 @@ spec fn keeps_all_of(changed: Drive, drive: Drive) -> Bool {
 spec fn has_shortcut(drive: Drive, shortcut: Shortcut) -> Bool {
   shortcut.folder < drive.places.size
     and any way in drive.places[shortcut.folder].ways { way.to == shortcut.target }
+}
+
+spec fn have_free_names(drive: Drive, proposals: [Proposal]) -> Bool {
+  every i, proposal in proposals {
+    drive.places.get(proposal.shortcut.folder) is some(folder)
+      and links.is_new_to(folder.names, proposal.name)
+      and every j in 0..i {
+        proposals[j].shortcut.folder != proposal.shortcut.folder
+          or unicode.name_key(proposals[j].name) != unicode.name_key(proposal.name)
+      }
+  }
+}
+
+// `changed` has all of the drive's names, and those of the proposals.
+spec fn holds_names(changed: Drive, drive: Drive, proposals: [Proposal]) -> Bool {
+  changed.places.size == drive.places.size
+    and (every id, place in drive.places {
+      every name in place.names { changed.places[id].names.has(name) }
+    })
+    and every proposal in proposals {
+      changed.places.get(proposal.shortcut.folder) is some(folder)
+        and folder.names.has(proposal.name)
+    }
 }
 
 spec fn is_credited(proposal: Proposal, wants: [Want], before: Survey, after: Survey) -> Bool {
