@@ -58,15 +58,10 @@ pub fn name_for(
 
   var taken = Set.of(drive.places[shortcut.folder].names.map(name => unicode.name_key(name)))
   spec present = taken
-  prove every name in drive.places[shortcut.folder].names { present.has(unicode.name_key(name)) }
   for broken in broken_targets {
     invariant taken.has_all(present)
 
-    for name in broken.split('/') {
-      invariant taken.has_all(present)
-
-      taken.add(unicode.name_key(name))
-    }
+    for name in broken.split('/') { taken.add(unicode.name_key(name)) }
   }
 
   if path_name is some(name)

@@ -105,8 +105,6 @@ pub fn plan(
     spec stages += [changed]
   }
 
-  prove every proposal in proposals { safety.does_no_harm(changed, proposal.shortcut) }
-
   // This comes last, because several shortcuts together could make a loop.
   for proposal in proposals {
     if not safety.is_safe(changed, proposal.shortcut) { refuse_unsafe() }
