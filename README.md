@@ -90,6 +90,11 @@ the most after clutter and makes no loop with the others, prices everything agai
 it drops or replaces any that the later ones have overtaken. It doesn't try every combination, so a
 better set may exist. Each shortcut is credited only with what it saves after those listed above it.
 
+A shortcut is called "Shortcut to NAME". If several in one folder have targets of the same name, each
+is called by as much of its target's path as tells it from the others, such as "Police - plan.ods" or
+"2027 - Fire - plan.ods". One whose name would then be taken, hidden or over 255 bytes, or is mentioned
+by a broken link, is called "Shortcut to NAME" after all, with a number if it needs one.
+
 On a drive of a million names that's already in the disk cache, with 1,000 wanted files, five
 shortcuts take about 4 seconds and 170 MB, even with ten of each folder option. Two hundred take about
 25 seconds, or 45 with those options.
@@ -113,6 +118,8 @@ Proved:
   back to its folder, even by hidden names, or on to anything that the scan couldn't look into. The
   program still checks this on every run, and that check is proved never to stop it.
 - The search chooses no more shortcuts than the limit, and none in a folder that the scan ruled out.
+- No two shortcuts in a folder have the same name, even ignoring case, and none takes a name that the
+  scan found there. None has a name that starts with a dot, unless people see such names.
 - The program changes no file, and starts no other program.
 
 Only tested:
@@ -125,11 +132,12 @@ Only tested:
 - The scan itself: resolving links, noticing broken ones, telling places apart, finding what's
   readable, and ruling out folders that are outside the drive, mounted twice or too deep for a
   shortcut. Second disks, bind mounts and disks that ignore case are only simulated.
-- Reading the options and the list, and writing the report and the script.
-- Naming the shortcuts. The proofs take a new link to change nothing else, so they rely on its name
-  being free, and on its not bringing a broken link back to life.
+- Reading the options and the list, and writing the report and the script, including that both give
+  each shortcut the same name.
+- Which name each shortcut gets, that it fits the disk, and that it brings no broken link back to
+  life. The proofs rely on that, since they take a new link to change nothing else.
 
-test/apply.py surveys 400 random real drives, with symbolic links, hard links, hidden names and
-folders that were moved out, at various prices. On 140 it draws folder options too, in any spelling
-and order. It follows each printed route on the disk, makes the links one at a time to check each
-saving and each folder, and takes each away again to see that it was needed.
+test/apply.py surveys 500 random real drives, with symbolic links, hard links, hidden names and
+folders that were moved out, at various prices. On 160 it draws folder options too, in any spelling
+and order, and on 100 the names repeat. It follows each printed route on the disk, makes the links one
+at a time to check each saving, folder and name, and takes each away again to see that it was needed.
