@@ -102,24 +102,27 @@ shortcuts take about 4 seconds and 170 MB, even with ten of each folder option. 
 ## What's proved, and what isn't
 
 The proofs are about the drive as the scan found it, and the figures before they're printed. They
-cover the runs that finish, and don't show that every run does.
+don't cover a folder that wasn't surveyed, or a drive that changes during the survey or before the
+script is run. Even saving a wanted file during the survey can spoil its route (see REVIEWS.md). Nor
+do they show that every run finishes.
 
 Proved:
 - Each route can be followed from the top or a start to its file, by names that aren't hidden, and no
-  such route from any of them is cheaper.
-- Each total is the sum of the routes' costs times their frequencies, and each cost is the price of
-  the folders that the route opens and the names that they show.
+  such route is cheaper.
+- A route's cost is the price of the folders that it opens and the names that they show. Each total is
+  the sum of the routes' costs times their frequencies.
 - The figures after are for the same drive with one more link, and one more name to scan, for each
   shortcut. Nothing else is added or left out.
-- Each shortcut's saving is the total with the shortcuts above it, less the total with it as well.
-  Its clutter is what it adds to the routes that it makes dearer. The savings add up to the total
-  before less the total after, so no gain counts twice.
-- The search chooses only safe shortcuts. With all of them in place, nobody who takes one can browse
-  back to its folder, even by hidden names, or on to anything that the scan couldn't look into. The
-  program still checks this on every run, and that check is proved never to stop it.
-- The search chooses no more shortcuts than the limit, and none in a folder that the scan ruled out.
+- Each shortcut's saving is how far it lowers the total, once those listed above it are there. Its
+  clutter is what it adds to the routes that it makes dearer. The savings add up to the total before
+  less the total after, so no gain counts twice.
+- No shortcut makes a loop. With all of them in place, nobody who takes one can browse back to the
+  folder that it's in, even by hidden names.
+- No shortcut leads on to a folder or a link that the scan couldn't look into. A folder that it leads
+  to may still hold unreadable files, even wanted ones.
+- There are no more shortcuts than the limit, and none in a folder that the scan ruled out.
 - No two shortcuts in a folder have the same name, even ignoring case, and none takes a name that the
-  scan found there. None has a name that starts with a dot, unless people see such names.
+  scan found there. No shortcut's name starts with a dot, unless `--hidden` is given.
 - The program changes no file, and starts no other program.
 
 Only tested:
@@ -132,8 +135,9 @@ Only tested:
 - The scan itself: resolving links, noticing broken ones, telling places apart, finding what's
   readable, and ruling out folders that are outside the drive, mounted twice or too deep for a
   shortcut. Second disks, bind mounts and disks that ignore case are only simulated.
-- Reading the options and the list, and writing the report and the script, including that both give
-  each shortcut the same name.
+- That a shortcut to a file leads to one that can be read.
+- Reading the options and the list, and writing the report and the script. That includes that the
+  script makes each link with the name, folder and target that the report gives.
 - Which name each shortcut gets, that it fits the disk, and that it brings no broken link back to
   life. The proofs rely on that, since they take a new link to change nothing else.
 
