@@ -1,14 +1,7 @@
 # Notes
 
 ## Open questions
-The ticket for naming shortcuts by their paths left these open, so they were decided here.
-
-- **Will a name that starts with a dot do?** Only with `--hidden`. Otherwise staff wouldn't see
-  ".team - plan.ods", and its routes couldn't be followed (rule 5), so it's "Shortcut to plan.ods".
-  The alternative is to drop the dot, but the ticket says to spell names as they are.
-- **Will a name that a broken link mentions do?** No, as for "Shortcut to NAME". The link could come
-  back to life and make a loop (rule 1). That goes for a broken link anywhere on the drive. The
-  alternative is to work out just which folder each one looks in.
+None.
 
 ## Rules that must always hold
 1. No proposed shortcut lets me browse in a circle, back to the folder that it's in, whether alone
@@ -69,8 +62,8 @@ The ticket for naming shortcuts by their paths left these open, so they were dec
 - Any other shortcut is called "Shortcut to NAME", and so is one whose path's name is taken, hidden
   or over 255 bytes on the disk. It gets a number if that's taken too.
 - A name is taken if it's in the folder, if a shortcut above in the report has it there, or if a
-  broken link mentions it, even by way of broken links outside the drive. Case, the encoding of
-  accents and spaces at either end make no difference.
+  broken link anywhere on the drive mentions it, even by way of broken links outside the drive. Case,
+  the encoding of accents and spaces at either end make no difference.
 - A shortcut's target is relative, unless it's outside the drive or would be too long.
 - A folder needn't be writable by whoever runs the survey to be proposed for a shortcut.
 - Rarely, shortcuts only pay together. Then the first is shown with a saving of zero or less, and a
