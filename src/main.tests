@@ -1004,3 +1004,230 @@ test "a shortcut whose new name is too long is named as before" with scenarios {
     expect run_command("drive wanted.csv") == CommandResult { stdout: expected }
   })
 }
+
+const budget = "Finance/Office/2027/Budget"
+const backup = "Backup/Jan/Budget"
+
+// The drive has these files in the budget's folder, and copies of them in the backup.
+fn with_backup(names: [Text], rows: [Text], scene: fn()) {
+  with_files(names.map(name => "{budget}/{name}"), rows, () => {
+    for name in names { write_file("drive/{backup}/{name}", "") }
+    scene()
+  })
+}
+
+test "no shortcut sends staff into a backup" with scenarios {
+  names = List.filled_by(12, n => "f{n + 1}.ods")
+  with_backup(names, names.map(name => "{budget}/{name},10"), () => {
+    routes = names.map(name => """
+        {budget}/{name}, needed 10 times
+          before  Finance > Office > 2027 > Budget > {name}
+                  5 folders, 17 names: 67 x 10 = 670
+          after   [Shortcut to Budget] > {name}
+                  2 folders, 15 names: 35 x 10 = 350
+      """)
+
+    expected = """
+      Surveyed 8 folders and 0 links in drive
+      Opening a folder costs 10, and scanning a name costs 1.
+
+      Proposed shortcuts
+        1. Shortcut to Budget
+           in     the top folder
+           to     Finance/Office/2027/Budget
+           saves  3,840 (3,840 gained, less 0 for clutter)
+
+      Routes, with links in [brackets]
+      {routes.join("\n")}
+
+      Total effort
+        before  8,040
+        after   4,200
+        saved   3,840 (47%)
+
+      """
+    expect run_command("-n 1 drive wanted.csv") == CommandResult { stdout: expected }
+  })
+}
+
+test "a file and its backup may both be wanted" with scenarios {
+  with_backup(["plan.ods"], ["{budget}/plan.ods,40", "{backup}/plan.ods,5"], () => {
+    expected = """
+      Surveyed 8 folders and 0 links in drive
+      Opening a folder costs 10, and scanning a name costs 1.
+
+      Proposed shortcuts
+        1. 2027 - Budget - plan.ods
+           in     the top folder
+           to     Finance/Office/2027/Budget/plan.ods
+           saves  1,715 (1,720 gained, less 5 for clutter)
+        2. Jan - Budget - plan.ods
+           in     the top folder
+           to     Backup/Jan/Budget/plan.ods
+           saves  120 (160 gained, less 40 for clutter)
+
+      Routes, with links in [brackets]
+        Finance/Office/2027/Budget/plan.ods, needed 40 times
+          before  Finance > Office > 2027 > Budget > plan.ods
+                  5 folders, 6 names: 56 x 40 = 2,240
+          after   [2027 - Budget - plan.ods]
+                  1 folder, 4 names: 14 x 40 = 560
+        Backup/Jan/Budget/plan.ods, needed 5 times
+          before  Backup > Jan > Budget > plan.ods
+                  4 folders, 5 names: 45 x 5 = 225
+          after   [Jan - Budget - plan.ods]
+                  1 folder, 4 names: 14 x 5 = 70
+
+      Total effort
+        before  2,465
+        after     630
+        saved   1,835 (74%)
+
+      """
+    expect run_command("drive wanted.csv") == CommandResult { stdout: expected }
+  })
+}
+
+test "a file gets its own route and shortcut, and not its neighbor's" with scenarios {
+  files: List<Text> = ["Z/a/b/c/d/plan.ods", "Z/a/b/c/d/memo.ods", "pad/x"]
+  with_files(files, ["Z/a/b/c/d/plan.ods,40"], () => {
+    expected = """
+      Surveyed 7 folders and 0 links in drive
+      Opening a folder costs 10, and scanning a name costs 1.
+
+      Proposed shortcuts
+        1. Shortcut to plan.ods
+           in     the top folder
+           to     Z/a/b/c/d/plan.ods
+           saves  2,200 (2,200 gained, less 0 for clutter)
+
+      Routes, with links in [brackets]
+        Z/a/b/c/d/plan.ods, needed 40 times
+          before  Z > a > b > c > d > plan.ods
+                  6 folders, 8 names: 68 x 40 = 2,720
+          after   [Shortcut to plan.ods]
+                  1 folder, 3 names: 13 x 40 = 520
+
+      Total effort
+        before  2,720
+        after     520
+        saved   2,200 (80%)
+
+      """
+    expect run_command("drive wanted.csv") == CommandResult { stdout: expected }
+  })
+}
+
+test "a file whose folder was renamed before the survey is missing" with scenarios {
+  files: List<Text> = ["Z/a/b/Final/d/plan.ods", "Z/a/rates.ods", "pad/x"]
+  with_files(files, ["Z/a/b/Draft/d/plan.ods,40", "Z/a/rates.ods,10"], () => {
+    stdout = """
+      Surveyed 7 folders and 0 links in drive
+      Opening a folder costs 10, and scanning a name costs 1.
+
+      Proposed shortcuts
+        1. Shortcut to rates.ods
+           in     the top folder
+           to     Z/a/rates.ods
+           saves  220 (220 gained, less 0 for clutter)
+
+      Routes, with links in [brackets]
+        Z/a/rates.ods, needed 10 times
+          before  Z > a > rates.ods
+                  3 folders, 5 names: 35 x 10 = 350
+          after   [Shortcut to rates.ods]
+                  1 folder, 3 names: 13 x 10 = 130
+
+      Total effort
+        before  350
+        after   130
+        saved   220 (62%)
+
+      Wanted files that aren't in the totals
+        Z/a/b/Draft/d/plan.ods: no such file or folder
+
+      """
+    stderr = "shortcuts: 1 wanted file couldn't be priced\n"
+    expect run_command("drive wanted.csv") == CommandResult { exit_code: 1, stdout, stderr }
+  })
+}
+
+test "shared forms get their shortcuts, and the projects get none" with scenarios {
+  rows =
+    List.filled_by(9, k => "Finance/Office/Shared/Forms/g{k / 3}/f{k % 3}.ods,{1000 / (k + 1)}")
+  with_files(files_in(rows), rows, () => {
+    for p in 0..4 { write_file("drive/Projects/y0/p{p}/notes.txt", "") }
+    expected = """
+      Surveyed 14 folders and 0 links in drive
+      Opening a folder costs 10, and scanning a name costs 1.
+
+      Proposed shortcuts
+        1. Shortcut to Forms
+           in     the top folder
+           to     Finance/Office/Shared/Forms
+           saves  90,464 (90,464 gained, less 0 for clutter)
+        2. Shortcut to f0.ods
+           in     the top folder
+           to     Finance/Office/Shared/Forms/g0/f0.ods
+           saves  23,173 (25,000 gained, less 1,827 for clutter)
+        3. Shortcut to f1.ods
+           in     the top folder
+           to     Finance/Office/Shared/Forms/g0/f1.ods
+           saves  10,173 (12,500 gained, less 2,327 for clutter)
+
+      Routes, with links in [brackets]
+        Finance/Office/Shared/Forms/g0/f0.ods, needed 1,000 times
+          before  Finance > Office > Shared > Forms > g0 > f0.ods
+                  6 folders, 11 names: 71 x 1,000 = 71,000
+          after   [Shortcut to f0.ods]
+                  1 folder, 5 names: 15 x 1,000 = 15,000
+        Finance/Office/Shared/Forms/g0/f1.ods, needed 500 times
+          before  Finance > Office > Shared > Forms > g0 > f1.ods
+                  6 folders, 11 names: 71 x 500 = 35,500
+          after   [Shortcut to f1.ods]
+                  1 folder, 5 names: 15 x 500 = 7,500
+        Finance/Office/Shared/Forms/g0/f2.ods, needed 333 times
+          before  Finance > Office > Shared > Forms > g0 > f2.ods
+                  6 folders, 11 names: 71 x 333 = 23,643
+          after   [Shortcut to Forms] > g0 > f2.ods
+                  3 folders, 11 names: 41 x 333 = 13,653
+        Finance/Office/Shared/Forms/g1/f0.ods, needed 250 times
+          before  Finance > Office > Shared > Forms > g1 > f0.ods
+                  6 folders, 11 names: 71 x 250 = 17,750
+          after   [Shortcut to Forms] > g1 > f0.ods
+                  3 folders, 11 names: 41 x 250 = 10,250
+        Finance/Office/Shared/Forms/g1/f1.ods, needed 200 times
+          before  Finance > Office > Shared > Forms > g1 > f1.ods
+                  6 folders, 11 names: 71 x 200 = 14,200
+          after   [Shortcut to Forms] > g1 > f1.ods
+                  3 folders, 11 names: 41 x 200 = 8,200
+        Finance/Office/Shared/Forms/g1/f2.ods, needed 166 times
+          before  Finance > Office > Shared > Forms > g1 > f2.ods
+                  6 folders, 11 names: 71 x 166 = 11,786
+          after   [Shortcut to Forms] > g1 > f2.ods
+                  3 folders, 11 names: 41 x 166 = 6,806
+        Finance/Office/Shared/Forms/g2/f0.ods, needed 142 times
+          before  Finance > Office > Shared > Forms > g2 > f0.ods
+                  6 folders, 11 names: 71 x 142 = 10,082
+          after   [Shortcut to Forms] > g2 > f0.ods
+                  3 folders, 11 names: 41 x 142 = 5,822
+        Finance/Office/Shared/Forms/g2/f1.ods, needed 125 times
+          before  Finance > Office > Shared > Forms > g2 > f1.ods
+                  6 folders, 11 names: 71 x 125 = 8,875
+          after   [Shortcut to Forms] > g2 > f1.ods
+                  3 folders, 11 names: 41 x 125 = 5,125
+        Finance/Office/Shared/Forms/g2/f2.ods, needed 111 times
+          before  Finance > Office > Shared > Forms > g2 > f2.ods
+                  6 folders, 11 names: 71 x 111 = 7,881
+          after   [Shortcut to Forms] > g2 > f2.ods
+                  3 folders, 11 names: 41 x 111 = 4,551
+
+      Total effort
+        before  200,717
+        after    76,907
+        saved   123,810 (61%)
+
+      """
+    expect run_command("-n 3 drive wanted.csv") == CommandResult { stdout: expected }
+  })
+}
