@@ -1,4 +1,7 @@
 // These tests run the real main on a simulated machine.
+import file_details
+import system { FakeDisk }
+import unix { FileControl, FileInfo }
 import server/scenarios { CommandResult, main_host, run_command, start_command, write_file }
 
 const list = "file,frequency\nFinance/2027/Budget/plan.ods,40\nHR/leave.ods,1\n"
@@ -1008,10 +1011,37 @@ test "a shortcut whose new name is too long is named as before" with scenarios {
 const budget = "Finance/Office/2027/Budget"
 const backup = "Backup/Jan/Budget"
 
-// The drive has these files in the budget's folder, and copies of them in the backup.
+// Something that staff do to the drive. Its paths are from the top.
+type Change = hard_link(from: Text, at: Text)
+
+fn on_drive(path: Str) -> Path { system.any_path("drive/{path}") }
+
+// The usual file calls may wait, which `edit_disk` doesn't allow, so this takes the disk out.
+fn make_change(change: Change) {
+  var disk = main_host().edit_disk(own => replace(edit own, FakeDisk.new()))
+  with Fs, Disk, FileInfo, FileControl = edit disk {
+    match change {
+      :hard_link(from, at) => {
+        io.remove(on_drive(at))
+        file_details.make_hard_link(on_drive(from), on_drive(at))
+      }
+    }
+  }
+
+  main_host().edit_disk(own => swap(edit own, edit disk))
+}
+
+// The drive has these files in the budget's folder. The backup has copies of them, or hard links.
 fn with_backup(names: [Text], rows: [Text], scene: fn()) {
+  are_linked = each(false, true)
   with_files(names.map(name => "{budget}/{name}"), rows, () => {
-    for name in names { write_file("drive/{backup}/{name}", "") }
+    for name in names {
+      write_file("drive/{backup}/{name}", "")
+      if are_linked {
+        make_change(:hard_link("{budget}/{name}", "{backup}/{name}"))
+      }
+    }
+
     scene()
   })
 }
