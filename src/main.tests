@@ -3,6 +3,7 @@ import file_details
 import system { FakeDisk }
 import unix { FileControl, FileInfo }
 import server/scenarios { CommandResult, main_host, run_command, start_command, write_file }
+import ./drives
 
 const list = "file,frequency\nFinance/2027/Budget/plan.ods,40\nHR/leave.ods,1\n"
 
@@ -1012,7 +1013,7 @@ const budget = "Finance/Office/2027/Budget"
 const backup = "Backup/Jan/Budget"
 
 // Something that staff do to the drive. Its paths are from the top.
-type Change = hard_link(from: Text, at: Text)
+type Change = hard_link(from: Text, at: Text) | link(at: Text, to: Text)
 
 fn on_drive(path: Str) -> Path { system.any_path("drive/{path}") }
 
@@ -1025,6 +1026,7 @@ fn make_change(change: Change) {
         io.remove(on_drive(at))
         file_details.make_hard_link(on_drive(from), on_drive(at))
       }
+      :link(at, to) => file_details.make_symlink(system.any_path("/here/drive/{to}"), on_drive(at))
     }
   }
 
@@ -1115,6 +1117,56 @@ test "a file and its backup may both be wanted" with scenarios {
 
       """
     expect run_command("drive wanted.csv") == CommandResult { stdout: expected }
+  })
+}
+
+// Some share a folder, some a name, and some both but for their case.
+const sheets: List<Text> = [
+  "a/b/c/plan",
+  "a/b/c/PLAN",
+  "a/b/c/memo",
+  "a/b/plan",
+  "x/c/plan",
+  "plan",
+  ".old/plan",
+]
+
+const sheet_folders: List<Text> = ["", "a", "a/b", "a/b/c", "x", "x/c", ".old"]
+
+fn picked(paths: [Text], pick: u8) -> Text { paths[pick % paths.size] }
+
+// Draws which sheets are wanted, and the symbolic links. A link to a sheet may be wanted too.
+data Workplace { needs: List<(u8, u8)>, links: List<(u8, u8)> }
+
+fn Workplace.run(self, scene: fn()) {
+  var files = sheets, changes = List<Change>()
+  for number, (folder, target) in @links.first_items(3) {
+    at = drives.join(picked(sheet_folders, folder), "link {number}")
+    to = picked(sheets + sheet_folders, target)
+    if sheets.has(to) { files.push(at) }
+    changes.push(:link(at, to))
+  }
+
+  rows = @needs.first_items(4).map(((file, frequency)) => "{picked(files, file)},{frequency}")
+  with_files(sheets, rows + ["a/b/c/plan,40"], () => {
+    for change in changes { make_change(change) }
+    scene()
+  })
+}
+
+test "the report and the script are the same, whichever files are hard links" (
+  workplace: Workplace,
+  twins: List<(u8, u8)>,
+) with scenarios {
+  workplace.run(() => {
+    commands = ["drive wanted.csv", "drive wanted.csv --script"]
+    with_copies = commands.map(command => run_command(command))
+    for (first, second) in twins.first_items(6) {
+      (from, at) = (picked(sheets, first), picked(sheets, second))
+      if from != at { make_change(:hard_link(from, at)) }
+    }
+
+    for position, command in commands { expect run_command(command) == with_copies[position] }
   })
 }
 

@@ -78,11 +78,6 @@ def make_namesakes(top, rng):
     return list(wanted.items())
 
 
-def identity(path):
-    found = os.stat(path)
-    return found.st_dev, found.st_ino
-
-
 def is_inside(path, top):
     return f"{path}/".startswith(f"{realpath(top)}/")
 
@@ -111,24 +106,25 @@ class Browser:
         return [name for name in os.listdir(folder) if self.sees_hidden or name[0] != "."]
 
     def costs_from(self, start):
-        """Returns the least cost of getting to each file and folder, by its identity."""
+        """Returns the least cost of getting to each file and folder, by its real path."""
         waiting = [start, *self.bookmarks]
-        costs = {identity(folder): 0 for folder in waiting}
+        costs = {realpath(folder): 0 for folder in waiting}
         while waiting:
             folder = realpath(waiting.pop())
             if not os.path.isdir(folder) or not self.may_open(folder):
                 continue
             names = self.names(folder)
-            cost = costs[identity(folder)] + self.folder_price + self.name_price * len(names)
+            cost = costs[folder] + self.folder_price + self.name_price * len(names)
             for path in filter(os.path.exists, (f"{folder}/{name}" for name in names)):
-                if cost < costs.get(identity(path), cost + 1):
-                    costs[identity(path)] = cost
+                path = realpath(path) if os.path.islink(path) else path
+                if cost < costs.get(path, cost + 1):
+                    costs[path] = cost
                     waiting.append(path)
         return costs
 
     def efforts(self, top, wanted):
         costs = self.costs_from(top)
-        return [costs[identity(path)] * frequency for path, frequency in wanted]
+        return [costs[realpath(path)] * frequency for path, frequency in wanted]
 
     def follow(self, top, route):
         """Returns where a printed route ends, the names that it scans, and its cost."""
@@ -164,11 +160,11 @@ def check_routes(report, label, browser, top, wanted):
     least, total = browser.costs_from(top), 0
     for (route, *figures), (path, frequency) in zip(routes, wanted):
         end, scanned, cost = browser.follow(top, route)
-        assert identity(end) == identity(path) and cost == least[identity(path)]
+        assert realpath(end) == realpath(path) and cost == least[realpath(path)]
         expected = [route.count(" > ") + 1, scanned, cost, frequency, cost * frequency]
         assert list(map(number, figures)) == expected
         total += cost * frequency
-        met["routes by a hard link"] += realpath(end) != realpath(path)
+        met["routes to a file with hard links"] += os.stat(end).st_nlink > 1
         met["routes out of the drive"] += not is_inside(realpath(end), top)
         met["routes by a hidden name"] += "/." in end
     assert list(map(number, re.findall(rf"^  {label} +(\S+)$", report, re.MULTILINE))) == [total]
@@ -205,7 +201,7 @@ def check_shortcut(link, browser, top, wanted):
     """With all the others in place, it can be read, makes no loop, and can't be spared."""
     assert os.path.islink(link) and os.access(link, os.R_OK)
     beyond = Browser(DEFAULT_PRICES, sees_hidden=True).costs_from(link)
-    assert identity(os.path.dirname(link)) not in beyond
+    assert realpath(os.path.dirname(link)) not in beyond
 
     total, target = sum(browser.efforts(top, wanted)), os.readlink(link)
     os.remove(link)
@@ -316,8 +312,8 @@ def check(seed):
         command.append("--hidden")
 
     reachable = browser.costs_from(top)
-    wanted = [(path, frequency) for path, frequency in listed if identity(path) in reachable]
-    left_out = [path for path, _ in listed if identity(path) not in reachable]
+    wanted = [(path, frequency) for path, frequency in listed if realpath(path) in reachable]
+    left_out = [path for path, _ in listed if realpath(path) not in reachable]
 
     def output(*more):
         done = subprocess.run(command + folder_options(top, rng, groups) + list(more), capture_output=True)
@@ -332,7 +328,7 @@ def check(seed):
         return re.findall(rf"^  (.*){ending}$", report, re.MULTILINE)
 
     met_places = Browser(prices, True, browser.may_open).costs_from(top)
-    listed_outside = [at for at in on_the_way if not is_inside(at, top) and identity(at) in met_places]
+    listed_outside = [at for at in on_the_way if not is_inside(at, top) and at in met_places]
     paths = [os.path.abspath(path) for path in untouched]
     paths += [f"{folder}/{name}" for folder in listed_outside for name in os.listdir(folder)]
     broken = [spelled(path, top) for path in paths if not os.path.exists(path)]
