@@ -1,5 +1,6 @@
 // These tests run the real main on a simulated machine.
 import file_details
+import sim
 import system { FakeDisk }
 import unix { FileControl, FileInfo }
 import server/scenarios { CommandResult, main_host, run_command, start_command, write_file }
@@ -1013,7 +1014,7 @@ const budget = "Finance/Office/2027/Budget"
 const backup = "Backup/Jan/Budget"
 
 // Something that staff do to the drive. Its paths are from the top.
-type Change = hard_link(from: Text, at: Text) | link(at: Text, to: Text)
+type Change = hard_link(from: Text, at: Text) | link(at: Text, to: Text) | save(Text)
 
 fn on_drive(path: Str) -> Path { system.any_path("drive/{path}") }
 
@@ -1027,10 +1028,26 @@ fn make_change(change: Change) {
         file_details.make_hard_link(on_drive(from), on_drive(at))
       }
       :link(at, to) => file_details.make_symlink(system.any_path("/here/drive/{to}"), on_drive(at))
+      :save(file) => io.save(on_drive(file), "saved")  // This renames a new file over it.
     }
   }
 
   main_host().edit_disk(own => swap(edit own, edit disk))
+}
+
+// Makes the changes just before that one of the survey's file operations, if it has so many.
+fn run_during(command: Str, operation: Int, changes: [Change]) -> CommandResult? {
+  (result, were_made) = sim.pause_at_file_operation(
+    operation,
+    1m,
+    () => run_command(command),
+    _ => {
+      for change in changes { make_change(change) }
+      true
+    },
+  )
+
+  if were_made is none { none } else { result }
 }
 
 // The drive has these files in the budget's folder. The backup has copies of them, or hard links.
@@ -1170,7 +1187,7 @@ test "the report and the script are the same, whichever files are hard links" (
   })
 }
 
-test "a file gets its own route and shortcut, and not its neighbor's" with scenarios {
+test "a file gets its own route and shortcut, even if it's saved during the survey" with scenarios {
   files: List<Text> = ["Z/a/b/c/d/plan.ods", "Z/a/b/c/d/memo.ods", "pad/x"]
   with_files(files, ["Z/a/b/c/d/plan.ods,40"], () => {
     expected = """
@@ -1197,6 +1214,16 @@ test "a file gets its own route and shortcut, and not its neighbor's" with scena
 
       """
     expect run_command("drive wanted.csv") == CommandResult { stdout: expected }
+
+    saves: List<Change> = [:save(files[0]), :save(files[1])]
+    count = each(1, 2)
+    var operation = 1
+    while run_during("drive wanted.csv", operation, saves[..count]) is some(result) {
+      expect result == CommandResult { stdout: expected }
+      operation += 1
+    }
+
+    expect operation > 20
   })
 }
 
