@@ -1155,6 +1155,8 @@ fn picked(paths: [Text], pick: u8) -> Text { paths[pick % paths.size] }
 // Draws which sheets are wanted, and the symbolic links. A link to a sheet may be wanted too.
 data Workplace { needs: List<(u8, u8)>, links: List<(u8, u8)> }
 
+type Operation = Int where 1 <= it <= 100  // about as many as a survey of a workplace makes
+
 fn Workplace.run(self, scene: fn()) {
   var files = sheets, changes = List<Change>()
   for number, (folder, target) in @links.first_items(3) {
@@ -1224,6 +1226,27 @@ test "a file gets its own route and shortcut, even if it's saved during the surv
     }
 
     expect operation > 20
+  })
+}
+
+test "no save during the survey changes the report, even if a neighbor gets the old inode" (
+  workplace: Workplace,
+  saves: List<(u8, u8?)>,
+  operation: Operation,
+) with scenarios {
+  workplace.run(() => {
+    var changes = List<Change>()
+    for (saved, heir) in saves.first_items(4) {
+      file = picked(sheets, saved)
+      if heir is some(pick) and picked(sheets, pick) != file {
+        changes.push(:hard_link(file, picked(sheets, pick)))
+      }
+
+      changes.push(:save(file))
+    }
+
+    still = run_command("drive wanted.csv")
+    expect (run_during("drive wanted.csv", operation, changes) else still) == still
   })
 }
 
