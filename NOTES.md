@@ -18,6 +18,7 @@ None.
 9. No two shortcuts in a folder have the same name, even ignoring case, and none takes a name that's
    already there.
 10. The script makes each shortcut under the name that the report gives it.
+11. Each route ends at the file that I listed, never at a copy or a neighbor.
 
 ## Other rules
 - Where routes tie, even from different starts, only one counts as today's.
@@ -36,8 +37,9 @@ None.
   it's given to `--start` too.
 - For `--in` and `--not-in`, a folder's two mounts are one folder, so giving one to each is refused. A
   start is just the path that was given.
-- Only symbolic links and hard links count as existing links. A Windows .lnk or a .desktop file is an
-  ordinary file.
+- Only symbolic links count as existing links. Hard links count as separate copies, and a Windows .lnk
+  or a .desktop file is an ordinary file.
+- A file that's saved during the survey, by renaming a new one over it, keeps its route and shortcut.
 - A hidden name isn't scanned or browsed through, but it's still searched for loops and broken links.
 - A route is followed a folder at a time, so it may have more than the 40 links that Linux allows in
   one path.

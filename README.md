@@ -80,8 +80,9 @@ options, the list or the drive can't be used, and 3 if output was lost. A closed
 ## How it chooses
 
 A route begins at the top of the drive or at a start, and pays for each folder that it opens and every
-name shown there. People are taken to use the cheapest route, through links too. One that begins at a
-start is shown as `from Finance: 2027 > Budget > plan.ods`.
+name shown there. People are taken to use the cheapest route, through symbolic links too. A hard link
+counts as a separate copy. A route that begins at a start is shown as
+`from Finance: 2027 > Budget > plan.ods`.
 
 A shortcut goes in a folder on today's route to its target, which is a wanted file or a folder that
 leads to one. A folder that `--in` names may hold one even if it's off that route. A shortcut adds a
@@ -103,8 +104,7 @@ shortcuts take about 4 seconds and 170 MB, even with ten of each folder option. 
 
 The proofs are about the drive as the scan found it, and the figures before they're printed. They
 don't cover a folder that wasn't surveyed, or a drive that changes during the survey or before the
-script is run. Even saving a wanted file during the survey can spoil its route (see REVIEWS.md). Nor
-do they show that every run finishes.
+script is run. Nor do they show that every run finishes.
 
 Proved:
 - Each route can be followed from the top or a start to its file, by names that aren't hidden, and no

@@ -1,8 +1,7 @@
-// Reads a drive from the file system. The kernel resolves every link. Files are told apart by
-// device and inode, so no spelling of a path or hard link makes one look like two. A folder is a
-// place for each real path that it has, since `..` leads elsewhere from each path at which it's
-// mounted.
-part folders
+// Reads a drive from the file system. The kernel resolves every link. Folders are told apart by
+// device and inode, so no spelling of a path makes one look like two. But a folder is a place for
+// each real path that it has, since `..` leads elsewhere from each path at which it's mounted.
+part files, folders
 
 import file_details
 import io
@@ -40,8 +39,10 @@ type Identity = (Int, Int)
 type Scanner {
   found: Scan,
   shows_hidden: Bool,
-  files: Map<Identity, PlaceId> = Map(),
+  files: Map<Identity, Namesakes> = Map(),  // by the folders that hold them
   folders: Map<Identity, List<PlaceId>> = Map(),
+  identities: Map<PlaceId, Identity> = Map(),  // of those folders
+  listings: Map<Identity, Set<Text>> = Map(),  // of the few where a file was met in two spellings
   // The folders that the wanted files' paths go through. Outside the drive only these are listed,
   // since one link to / would otherwise bring in the whole machine.
   on_the_way: Set<Identity> = Set(),
@@ -65,7 +66,7 @@ pub fn scan(folder: Path, rows: [Row], shows_hidden: Bool, typed: Folders = Fold
     ruled_out: paths_in(ruled_out),
   }
 
-  // The wanted files come first, so that the listings can recognize them by any of their names.
+  // The wanted files come first, so that the listings can recognize them.
   for row in rows { scanner.add_want(row) }
   scanner.list(top)
 
@@ -105,18 +106,14 @@ fn Scanner.add_want(edit self, row: Row) {
 
 fn Scanner.locate(edit self, file: Str) -> PlaceId {
   path = @on_disk(file)
-  metadata = existing(path)
-  if metadata.kind is not :file { fail NotAFile {} }
+  if existing(path).kind is not :file { fail NotAFile {} }
 
   // Opening it is the one test of readability that takes in modes, ACLs and a file server's rules.
   _ = file_details.open_regular_file(path)
   real_path = @real_path(path)
   @note_folders_above(file)
   if drives.is_outside(real_path) { @note_folders_above(real_path) }
-  if @files.get(identity(metadata)) is some(known) { return known }
-  id = @add_place(Place { kind: :file, path: real_path })
-  @files[identity(metadata)] = id
-  id
+  @add_file(real_path)
 }
 
 // It stops at the top, since no route gains by coming back there.
@@ -136,12 +133,13 @@ fn Scanner.list(edit self, folder: PlaceId) {
   names = io.list_names(on_disk)
   if FileInfo.check_access(on_disk, :execute) is :failed(reason) { fail io.error(on_disk, reason) }
 
+  holder = @identities.get(folder) else panic("each folder's identity is noted")
   for name in names {
     is_hidden = drives.is_hidden_name(name, @shows_hidden)
     if not is_hidden { @found.drive.places[folder].shown_names += 1 }
 
     path = drives.join(folder_path, name)
-    leads = @follow(path) catch e { some((@add_unseen(path, "{e.reason}"), false)) }
+    leads = @follow(holder, path) catch e { some((@add_unseen(path, "{e.reason}"), false)) }
     (to, is_link) = leads else continue
     @found.drive.places[folder].ways.push(Way { name, to, is_link, is_hidden })
   }
@@ -151,13 +149,13 @@ fn Scanner.list(edit self, folder: PlaceId) {
 
 // Returns the place that a name leads to, and whether the name is a symbolic link. Returns none for
 // a dead end, such as a file that nobody wants.
-fn Scanner.follow(edit self, path: Str) -> (PlaceId, Bool)? {
+fn Scanner.follow(edit self, holder: Identity, path: Str) -> (PlaceId, Bool)? {
   // This is none if the name was removed since the listing.
   metadata = try file_details.metadata(@on_disk(path), follow: false)
   match metadata.kind {
     :folder => (@folder_at(metadata, path, path), false)
     :link => (try @follow_link(path), true)
-    else => (try @files.get(identity(metadata)), false)
+    else => (try @wanted_file(holder, path), false)
   }
 }
 
@@ -173,8 +171,12 @@ fn Scanner.follow_link(edit self, path: Str) -> PlaceId? {
     return none
   }
 
-  if target.kind is not :folder { return @files.get(identity(target)) }
-  @folder_at(target, @real_path(link), path)
+  if target.kind is :folder { return @folder_at(target, @real_path(link), path) }
+  if target.kind is not :file { return none }
+
+  // A file whose real path is too long to find can't be a wanted one, since theirs were found.
+  real_path = @real_path(link) catch io.Error { reason: :invalid, .. } { return none }
+  @wanted_file(@folder_holding(real_path), real_path)
 }
 
 // The place of a folder that the name at `met_at` leads to.
@@ -194,6 +196,7 @@ fn Scanner.folder_at(edit self, metadata: Metadata, real_path: Str, met_at: Str)
   takes_shortcuts = twins.is_empty() and not is_outside and links.has_room(@absolute(real_path))
   id = @add_place(Place { kind: :folder, path: real_path, takes_shortcuts })
   @folders[identity(metadata)] = twins + [id]
+  @identities[id] = identity(metadata)
   id
 }
 

@@ -43,12 +43,37 @@ test "a link is a route, however its target is spelled" {
   expect routes_in(scan_for(["a/b/c/sheet"])) == ["quick/sheet 23"]
 }
 
-test "a hard link is a route, but the file keeps the path that the list gave" {
+test "a hard link is no route, and nor is a symbolic link to one" {
   make_files(["d/a/b/sheet"])
   file_details.make_hard_link("d/a/b/sheet", "d/twin")
+  make_link("d/quick", "twin")
   found = scan_for(["a/b/sheet"])
-  expect routes_in(found) == ["twin 12"]
+  expect routes_in(found) == ["a/b/sheet 35"]
   expect found.drive.places[found.wants[0].place].path == "a/b/sheet"
+}
+
+test "hard links that differ only in case are two files, even if their folder can't be listed" {
+  make_files(["d/a/sheet"])
+  file_details.make_hard_link("d/a/sheet", "d/a/SHEET")
+  make_link("d/first", "a/SHEET")
+  make_link("d/second", "a/sheet")
+  file_details.chmod("d/a", each(0o700, 0o100))
+  expect routes_in(scan_for(["a/sheet", "a/SHEET"])) == ["second 13", "first 13"]
+}
+
+test "on a disk that ignores case, a second spelling doesn't make one file into two" {
+  Fs.ignores_case = true
+  make_files(["d/a/sheet"])
+  if each(false, true) {
+    file_details.make_hard_link("d/a/sheet", "d/a/twin")
+  } else {
+    file_details.chmod("d/a", each(0o700, 0o100))
+  }
+
+  var scanner = Scanner { found: scan_for([]), shows_hidden: false }
+  wanted = scanner.add_file("A/SHEET")
+  expect scanner.wanted_file(identity(existing("d/a")), "a/sheet") == wanted
+  expect scanner.wanted_file(identity(existing("d/a")), "a/twin") is none
 }
 
 // Numbers the files as if they were spread over two disks, each of which counts its own inodes.
@@ -109,6 +134,13 @@ fn paths_of(folder: Str) -> List<Text> {
 
 fn chosen_in(found: Scan, limit: Size) -> List<Shortcut> {
   search.choose(found.drive, usual, found.wants, limit)
+}
+
+test "a file can be reached by either path of a folder that's mounted twice" {
+  make_files(["d/a/b/sheet", "d/m/sheet"])
+  with FileInfo = BindMount {} {
+    expect routes_in(scan_for(["a/b/sheet", "m/sheet"])) == ["m/sheet 23", "m/sheet 23"]
+  }
 }
 
 test "no shortcut closes a loop through a link that works by just one of its folder's paths" {

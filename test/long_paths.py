@@ -47,3 +47,15 @@ for n in range(40):
     target_size = rng.choice([rng.randrange(1_000, MAX_PATH), MAX_PATH])
     is_made = check(f"drive {n}", host_size, host_name_size, target_size, rng.choice([1, 100, 255]))
     assert is_made or host_size > MAX_HOST, n
+
+# A link to a file whose real path is too long to find is only a name.
+half = path_of("n", 3_000, 200)
+for folder, link in ("far/a", "far/b"), ("far/b", "far/c"):
+    subprocess.run(["mkdir", "-p", folder], check=True)
+    subprocess.run(["mkdir", "-p", half], cwd=folder, check=True)
+    os.symlink(os.path.abspath(f"{folder}/{half}"), link)
+open("far/c/sheet", "w").close()
+os.mkdir("near")
+os.symlink("../far/c/sheet", "near/link")
+report = subprocess.check_output([os.environ["PROGRAM"], "near", "-"], input=b"file,frequency\n")
+assert b"Not surveyed" not in report, report
