@@ -1014,7 +1014,11 @@ const budget = "Finance/Office/2027/Budget"
 const backup = "Backup/Jan/Budget"
 
 // Something that staff do to the drive. Its paths are from the top.
-type Change = hard_link(from: Text, at: Text) | link(at: Text, to: Text) | save(Text)
+type Change =
+  | hard_link(from: Text, at: Text)
+  | link(at: Text, to: Text)
+  | save(Text)
+  | rename(from: Text, to: Text)
 
 fn on_drive(path: Str) -> Path { system.any_path("drive/{path}") }
 
@@ -1029,6 +1033,7 @@ fn make_change(change: Change) {
       }
       :link(at, to) => file_details.make_symlink(system.any_path("/here/drive/{to}"), on_drive(at))
       :save(file) => io.save(on_drive(file), "saved")  // This renames a new file over it.
+      :rename(from, to) => io.rename(on_drive(from), on_drive(to))
     }
   }
 
@@ -1282,6 +1287,31 @@ test "a file whose folder was renamed before the survey is missing" with scenari
     stderr = "shortcuts: 1 wanted file couldn't be priced\n"
     expect run_command("drive wanted.csv") == CommandResult { exit_code: 1, stdout, stderr }
   })
+}
+
+test "if it's renamed during the survey, the file is shown as it was or left out" with scenarios {
+  files: List<Text> = ["Z/a/b/Draft/d/plan.ods", "Z/a/rates.ods", "pad/x"]
+  with_files(files, ["Z/a/b/Draft/d/plan.ods,40", "Z/a/rates.ods,10"], () => {
+    still = run_command("drive wanted.csv")
+    var operation = 1
+    while run_during("drive wanted.csv", operation, [:rename("Z/a/b/Draft", "Z/a/b/Final")])
+        is some(result) {
+      expect result == still or is_left_out_as_changed(result, files[0])
+      expect result.stdout.contains("to     Z/a/rates.ods\n")
+      make_change(:rename("Z/a/b/Final", "Z/a/b/Draft"))
+      operation += 1
+    }
+
+    expect operation > 20
+  })
+}
+
+fn is_left_out_as_changed(result: CommandResult, file: Str) -> Bool {
+  result.exit_code == 1
+    and not result.stdout.contains("\n  {file}, needed")
+    and ["no such file or folder", "it changed during the survey"].any(
+      reason => result.stdout.contains("\n  {file}: {reason}\n")
+    )
 }
 
 test "shared forms get their shortcuts, and the projects get none" with scenarios {
