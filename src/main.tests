@@ -1162,18 +1162,29 @@ data Workplace { needs: List<(u8, u8)>, links: List<(u8, u8)> }
 
 type Operation = Int where 1 <= it <= 100  // about as many as a survey of a workplace makes
 
-fn Workplace.run(self, scene: fn()) {
-  var files = sheets, changes = List<Change>()
-  for number, (folder, target) in @links.first_items(3) {
-    at = drives.join(picked(sheet_folders, folder), "link {number}")
-    to = picked(sheets + sheet_folders, target)
-    if sheets.has(to) { files.push(at) }
-    changes.push(:link(at, to))
-  }
+// Where each link is, and where it leads.
+fn Workplace.link_paths(self) -> List<(Text, Text)> {
+  List.filled_by(
+    min(@links.size, 3),
+    number => (
+      drives.join(picked(sheet_folders, @links[number].0), "link {number}"),
+      picked(sheets + sheet_folders, @links[number].1),
+    ),
+  )
+}
 
-  rows = @needs.first_items(4).map(((file, frequency)) => "{picked(files, file)},{frequency}")
-  with_files(sheets, rows + ["a/b/c/plan,40"], () => {
-    for change in changes { make_change(change) }
+// Each wanted file as it's listed, its real path and its frequency.
+fn Workplace.wanted(self) -> List<(Text, Text, u8)> {
+  files = sheets.map(sheet => (sheet, sheet)) + @link_paths().filter(link => sheets.has(link.1))
+  (copy @needs.first_items(4) + [(0, 40)]).map(((pick, frequency)) => {
+    (listed, real_path) = files[pick % files.size]
+    (Text(listed), Text(real_path), frequency)
+  })
+}
+
+fn Workplace.run(self, scene: fn()) {
+  with_files(sheets, @wanted().map(((file, _, frequency)) => "{file},{frequency}"), () => {
+    for (at, to) in @link_paths() { make_change(:link(at, to)) }
     scene()
   })
 }
@@ -1312,6 +1323,45 @@ fn is_left_out_as_changed(result: CommandResult, file: Str) -> Bool {
     and ["no such file or folder", "it changed during the survey"].any(
       reason => result.stdout.contains("\n  {file}: {reason}\n")
     )
+}
+
+fn is_within(path: Str, folder: Str) -> Bool { "{path}/".starts_with("{folder}/") }
+
+fn route_to(file: Str, report: Str) -> Text? {
+  lines = report.lines()
+  lines[(try lines.find_where(line => line.starts_with("  {file}, needed"))) + 1]
+}
+
+test "whatever is moved during the survey, no file is shown half in its old place" (
+  workplace: Workplace,
+  moved: u8,
+  destination: u8,
+  operation: Operation,
+) with scenarios {
+  from = picked(sheet_folders[1..] + sheets, moved)
+  to = drives.join(
+    picked(sheet_folders.filter(each => not is_within(each, from)), destination),
+    "new",
+  )
+  workplace.run(() => {
+    still = run_command("drive wanted.csv").stdout
+    result = run_during("drive wanted.csv", operation, [:rename(from, to)]) else return
+    for (file, real_path, _) in workplace.wanted() {
+      route = route_to(file, result.stdout)
+      if is_within(file, from) or is_within(real_path, from) {
+        expect route == route_to(file, still) or is_left_out_as_changed(result, file)
+      } else if not is_within(real_path, ".old") {
+        expect route is not none
+      }
+    }
+
+    // The survey can only have found a path that was there before the move, or after it.
+    for line in result.stdout.lines() {
+      target = line.strip_prefix("     to     ") else continue
+      was = if target.strip_prefix(to) is some(below) { "{from}{below}" } else { Text(target) }
+      expect (sheets + sheet_folders).has(was)
+    }
+  })
 }
 
 test "shared forms get their shortcuts, and the projects get none" with scenarios {
