@@ -19,6 +19,7 @@ None.
    already there.
 10. The script makes each shortcut under the name that the report gives it.
 11. Each route ends at the file that I listed, never at a copy or a neighbor.
+12. Each shortcut's target is a path that the survey found.
 
 ## Other rules
 - Where routes tie, even from different starts, only one counts as today's.
@@ -40,6 +41,9 @@ None.
 - Only symbolic links count as existing links. Hard links count as separate copies, and a Windows .lnk
   or a .desktop file is an ordinary file.
 - A file that's saved during the survey, by renaming a new one over it, keeps its route and shortcut.
+- Each wanted file is looked up before the folders are listed, and again after. It's left out with "it
+  changed during the survey" if it's then gone, unreadable or at another real path, or if it or a folder
+  above it was away at its turn to be listed.
 - A hidden name isn't scanned or browsed through, but it's still searched for loops and broken links.
 - A route is followed a folder at a time, so it may have more than the 40 links that Linux allows in
   one path.

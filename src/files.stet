@@ -26,20 +26,27 @@ fn Scanner.wanted_file(edit self, folder: Identity, real_path: Str) -> PlaceId? 
   none
 }
 
-// A file has several real paths if its folder is mounted twice, or its disk ignores case.
-fn Scanner.are_one_file(edit self, folder: Identity, a: Str, b: Str) -> Bool {
-  (above, name) = cut_name(a)
-  other_name = cut_name(b).1
+// A file has several real paths if its folder is mounted twice, or its disk ignores case. A folder
+// that's been moved has the same identity too, but `known` is then no longer a real path.
+fn Scanner.are_one_file(edit self, folder: Identity, known: Str, met: Str) -> Bool {
+  if known == met { return true }
+  now = @real_path(@on_disk(known)) catch io.Error { reason: :missing | :not_folder, .. } {
+    return false
+  }
+
+  if not is_same_path(now, known) or @folder_holding(known) != folder { return false }
+  (above, name) = cut_name(known)
+  other_name = cut_name(met).1
   if name == other_name { return true }
-  if not io.is_same_file(@on_disk(a), @on_disk(b)) { return false }
+  if not io.is_same_file(@on_disk(known), @on_disk(met)) { return false }
 
   // They're two spellings or two hard links, and only hard links are both listed.
   if not @listings.has(folder) {
-    @listings[folder] = Set.of(
-      io.list_names(@on_disk(above))
-    ) catch io.Error { reason: :denied, .. } {
-      return existing(@on_disk(a)).links == 1
+    names = io.list_names(@on_disk(above)) catch io.Error { reason: :denied, .. } {
+      return existing(@on_disk(known)).links == 1
     }
+
+    @listings[folder] = Set.of(names)
   }
 
   not (@listings[folder].has(name) and @listings[folder].has(other_name))

@@ -68,25 +68,14 @@ pub fn scan(folder: Path, rows: [Row], shows_hidden: Bool, typed: Folders = Fold
 
   // The wanted files come first, so that the listings can recognize them.
   for row in rows { scanner.add_want(row) }
-  scanner.list(top)
-
-  // Listing a folder adds its subfolders to the end of `places`.
-  var next: PlaceId = top + 1
-  while next < scanner.found.drive.places.size {
-    if scanner.found.drive.places[next].kind is :folder {
-      scanner.list(next) catch e { scanner.mark_unseen(next, "{e.reason}") }
-    }
-
-    next += 1
-  }
-
+  scanner.list_all()
   for start in starts {
     scanner.found.drive.starts.push_unique(scanner.listed_place(start))
   }
 
   scanner.found.drive.well_known = allowed.map(each => scanner.listed_place(each))
   scanner.keep_shortcuts_to(zones)
-  scanner.leave_out_unreachable()
+  scanner.leave_out_unpriceable()
   scanner.found
 }
 
@@ -105,15 +94,20 @@ fn Scanner.add_want(edit self, row: Row) {
 }
 
 fn Scanner.locate(edit self, file: Str) -> PlaceId {
+  real_path = @readable_file(file)
+  @note_folders_above(file)
+  if drives.is_outside(real_path) { @note_folders_above(real_path) }
+  @add_file(real_path)
+}
+
+// Returns its real path, or fails if it isn't a regular file that can be read.
+fn Scanner.readable_file(self, file: Str) -> Text {
   path = @on_disk(file)
   if existing(path).kind is not :file { fail NotAFile {} }
 
   // Opening it is the one test of readability that takes in modes, ACLs and a file server's rules.
   _ = file_details.open_regular_file(path)
-  real_path = @real_path(path)
-  @note_folders_above(file)
-  if drives.is_outside(real_path) { @note_folders_above(real_path) }
-  @add_file(real_path)
+  @real_path(path)
 }
 
 // It stops at the top, since no route gains by coming back there.
@@ -124,6 +118,20 @@ fn Scanner.note_folders_above(edit self, file: Str) {
     if @folders.get(folder) is some(places) and places.has(top) { return }
     @on_the_way.add(folder)
     path = above
+  }
+}
+
+fn Scanner.list_all(edit self) {
+  @list(top)
+
+  // Listing a folder adds its subfolders to the end of `places`.
+  var next: PlaceId = top + 1
+  while next < @found.drive.places.size {
+    if @found.drive.places[next].kind is :folder {
+      @list(next) catch e { @mark_unseen(next, "{e.reason}") }
+    }
+
+    next += 1
   }
 }
 
@@ -245,15 +253,49 @@ fn Scanner.mark_unseen(edit self, folder: PlaceId, reason: Str) {
   @found.unseen.push(Gap { path: @found.drive.places[folder].path, reason })
 }
 
-fn Scanner.leave_out_unreachable(edit self) {
+fn Scanner.leave_out_unpriceable(edit self) {
   // allow(slow-guard): the list that it checks is short.
   is_reached = @found.drive.browsing_graph().reached(@found.drive.starts.map(start => Int(start)))
-  for want in @found.wants {
-    if is_reached[want.place] { continue }
-    @found.left_out.push(Gap { path: want.name, reason: "no route leads to it from the top" })
+
+  // A folder that was missing at its turn is a change, and not a reason for having no route.
+  barriers = Set.of(
+    @found.unseen
+      .filter(gap => gap.reason != "{FsError.missing}")
+      .map(gap => unicode.name_key(gap.path))
+  )
+
+  for want in replace(edit @found.wants, []) {
+    is_in_place = @is_in_place(want) catch _ { false }
+    if is_in_place and is_reached[want.place] {
+      @found.wants.push(want)
+    } else if is_in_place and not @is_in_plain_view(want.place, barriers) {
+      @found.left_out.push(Gap { path: want.name, reason: "no route leads to it from the top" })
+    } else {
+      @found.left_out.push(Gap { path: want.name, reason: "it changed during the survey" })
+    }
+  }
+}
+
+// Whether the list's spelling of a file still leads where it did before the folders were listed.
+fn Scanner.is_in_place(edit self, want: Want) -> Bool {
+  real_path = @readable_file(want.name)
+  real_path == @found.drive.places[want.place].path
+    or @wanted_file(@folder_holding(real_path), real_path) == want.place
+}
+
+// Whether a file's real path is itself a route, which the scan can only miss if the drive changes.
+fn Scanner.is_in_plain_view(self, file: PlaceId, barriers: Set<Text>) -> Bool {
+  real_path = @found.drive.places[file].path
+  if drives.is_outside(real_path) { return false }
+  var so_far = ""
+  for name in real_path.split('/') {
+    so_far = drives.join(so_far, name)
+    if drives.is_hidden_name(name, @shows_hidden) or barriers.has(unicode.name_key(so_far)) {
+      return false
+    }
   }
 
-  @found.wants.retain(want => is_reached[want.place])
+  true
 }
 
 // The user's list and the drive's links may name any path. The limits allow only reading.

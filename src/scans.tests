@@ -292,11 +292,64 @@ test "wanted files that can't be priced are left out, with the reason" {
     """
 }
 
+// A scan that has found its one wanted file, and listed nothing yet.
+fn scanner_for(file: Str) -> Scanner {
+  found = Scan { root: "/here/d", drive: Drive { places: [] } }
+  var scanner = Scanner { found, shows_hidden: false }
+  _ = scanner.folder_at(existing("d"), "", "")
+  scanner.add_want(Row { file, frequency: 1 })
+  scanner
+}
+
+fn Scanner.expect_changed(edit self, file: Str) {
+  @leave_out_unpriceable()
+  expect @found.wants.is_empty()
+    and lines(@found.left_out) == "{file}: it changed during the survey"
+}
+
+test "a file that was only away while the folders were listed has changed too" {
+  make_files(["d/a/b/sheet"])
+  away = system.any_path(each("d/a", "d/a/b", "d/a/b/sheet"))
+  var scanner = scanner_for("a/b/sheet")
+  io.rename(away, "d/away")
+  scanner.list_all()
+  io.rename("d/away", away)
+  scanner.expect_changed("a/b/sheet")
+}
+
+test "so has one whose folder moved and left a link or another folder in its place" {
+  make_files(["d/a/b/sheet"])
+  var scanner = scanner_for("a/b/sheet")
+  io.rename("d/a", "d/new")
+  if each(false, true) { make_link("d/a", "new") } else { make_files(["d/a/b/sheet"]) }
+  scanner.list_all()
+  scanner.expect_changed("a/b/sheet")
+}
+
+test "so has one that's listed by way of a link that now leads elsewhere" {
+  make_files(["d/2027/sheet", "d/2028/sheet"])
+  make_link("d/Current", "2027")
+  var scanner = scanner_for("Current/sheet")
+  io.remove("d/Current")
+  make_link("d/Current", "2028")
+  scanner.list_all()
+  scanner.expect_changed("Current/sheet")
+}
+
+test "so has one that can no longer be read" {
+  make_files(["d/a/sheet"])
+  var scanner = scanner_for("a/sheet")
+  file_details.chmod("d/a/sheet", 0o200)
+  scanner.list_all()
+  scanner.expect_changed("a/sheet")
+}
+
 test "a folder that can't be listed or entered is no route" {
   make_files(["d/locked/sheet"])
   file_details.chmod("d/locked", each(0o000, 0o100, 0o400))
   found = scan_for(["locked/sheet"])
   expect found.wants.is_empty() and lines(found.unseen) == "locked: access is denied"
+  expect not lines(found.left_out).contains("changed")
   expect found.drive.places.any(place => place.path == "locked" and place.kind is :unseen)
 }
 
