@@ -84,6 +84,26 @@ y'; do
 done
 [ -z "$(ls decoy)" ] && [ ! -e hacked ] || { echo "the script acted outside the drive"; exit 1; }
 
+# A script that's run after its target's folder was renamed makes no link.
+mkdir -p years/Budget/2027/Fire
+touch years/Budget/2027/Fire/plan.ods
+printf 'file,frequency\nBudget/2027/Fire/plan.ods,40\n' > years.csv
+expect_exit 0 "$PROGRAM" years years.csv --script
+mv out years.sh
+mv years/Budget/2027 years/Budget/FY27
+expect_exit 1 sh years.sh
+expect_text err Budget/2027/Fire/plan.ods
+[ "$(ls years)" = Budget ] || { echo "the script made a broken link"; exit 1; }
+
+# Once the target is back it works, and it never replaces anything.
+mv years/Budget/FY27 years/Budget/2027
+echo mine > 'years/Shortcut to plan.ods'
+expect_exit 1 sh years.sh
+expect_text 'years/Shortcut to plan.ods' mine
+rm 'years/Shortcut to plan.ods'
+expect_exit 0 sh years.sh
+[ -f 'years/Shortcut to plan.ods' ]
+
 # Folders are sorted by their bytes on the disk, even if those aren't UTF-8.
 mkdir -p "bytes/$(printf '\200')" bytes/é
 echo file,frequency > none.csv
