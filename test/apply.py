@@ -209,6 +209,43 @@ def check_shortcut(link, browser, top, wanted):
     os.symlink(target, link)
 
 
+def check_stale_script(script, made, top, rng):
+    """Takes the shortcuts away, and something that one of them needs, and runs the script again."""
+    folders = {realpath(os.path.dirname(link)) for link in made}
+    needed = sorted(folders | {realpath(link) for link in made})
+    for link in made:
+        os.remove(link)
+
+    path = rng.choice(needed)
+    above = sorted(each for each in folders_above(path) if is_inside(os.path.dirname(each), "."))
+    gone, away = rng.choice([path] * 3 + above), os.path.abspath(f"{top} gone")
+    holds_shortcuts = gone != realpath(top) and any(is_inside(folder, gone) for folder in folders)
+    lost = [each for each in needed if is_inside(each, gone)]
+    if gone == realpath(top):
+        lost = [gone]
+
+    os.rename(gone, away)
+    left = rng.choice(["nothing", "a broken link", "the wrong kind"] + ["a link"] * 3 * holds_shortcuts)
+    if left == "the wrong kind":
+        open(gone, "w").close() if os.path.isdir(away) else os.mkdir(gone)
+    elif left == "a link":
+        os.symlink(away, gone)
+        lost = [each for each in lost if each in folders]
+    elif left == "a broken link":
+        os.symlink("nowhere", gone)
+
+    def paths():
+        return [contents(each).keys() for each in [top, away] if os.path.isdir(each)]
+
+    before = paths()
+    done = subprocess.run(["sh"], input=script, capture_output=True)
+    assert done.returncode == 1 and not done.stdout and paths() == before
+    for each in lost:
+        assert os.fsencode(each.removeprefix(f"{os.path.abspath(top)}/")) in done.stderr
+    met[f"scripts that found {left}"] += 1
+    met["scripts that found no drive"] += gone == os.path.abspath(top)
+
+
 def check_names(made, top, mentioned, sees_hidden):
     """Each link has the name that a slow, plain reading of the rules gives it."""
 
@@ -352,6 +389,8 @@ def check(seed):
     assert sum(not os.path.exists(path) for path in paths) == len(broken)
     for link in made:
         check_shortcut(link, browser, top, wanted)
+    if made:
+        check_stale_script(script, made, top, rng)
 
 
 def met_by(seed):
