@@ -20,6 +20,7 @@ None.
 10. The script makes each shortcut under the name that the report gives it.
 11. Each route ends at the file that I listed, never at a copy or a neighbor.
 12. Each shortcut's target is a path that the survey found.
+13. If a shortcut's folder or target is gone when the script starts, it makes no links.
 
 ## Other rules
 - Where routes tie, even from different starts, only one counts as today's.
@@ -76,3 +77,5 @@ None.
   line that says so.
 - The report shows control characters, and bytes that aren't UTF-8, as U+FFFD. The script has the
   exact names. It never replaces anything, and stops at the first link that it can't make.
+- For the script, a target is gone if it can't be found, or is now a folder where it was a file or the
+  other way round. A shortcut's folder is gone too if its path below the top now goes through a link.

@@ -74,7 +74,10 @@ To make the shortcuts, read the script, and have someone who may change the driv
     shortcuts drive wanted.csv --script > make-shortcuts.sh
     sh make-shortcuts.sh
 
-The exit code is 0 if every wanted file was priced, 1 if the report had to leave some out, 2 if the
+The script checks all of its shortcuts first. If any folder or target is gone, it names each on
+standard error, makes no links and exits with 1. It never replaces anything.
+
+The survey's exit code is 0 if every wanted file was priced, 1 if the report had to leave some out, 2 if the
 options, the list or the drive can't be used, and 3 if output was lost. A closed pipe ends it with 141.
 
 ## How it chooses

@@ -58,7 +58,7 @@ test "the report names the drive as it was typed, and the script by its real pat
     for typed in ["d/", "./d", "d//HR/..", "/here/d"] {
       expect run_command("{typed} wanted.csv").stdout
         .starts_with("Surveyed 5 folders and 0 links in {typed}\n")
-      expect run_command("{typed} wanted.csv --script").stdout.contains("\ncd /here/d\n")
+      expect run_command("{typed} wanted.csv --script").stdout.contains("\ncd /here/d || exit 1\n")
     }
   })
 }
@@ -68,7 +68,23 @@ test "the script makes the same shortcuts" with scenarios {
     expected = """
       #!/bin/sh
       set -e
-      cd /here/d
+      cd /here/d || exit 1
+
+      gone() \{
+        printf '%s is gone, so no shortcut was made\\n' "$1" >&2
+        all_there=false
+      }
+
+      is_real_folder() \{
+        rest=./$1
+        while [ -d "$rest" ] && [ ! -L "$rest" ] && [ "$rest" != . ]; do rest=$\{rest%/*}; done
+        [ "$rest" = . ]
+      }
+
+      all_there=true
+      [ -f Finance/2027/Budget/plan.ods ] || gone Finance/2027/Budget/plan.ods
+      $all_there || exit 1
+
       ln -sT -- Finance/2027/Budget/plan.ods 'Shortcut to plan.ods'
 
       """
@@ -367,8 +383,16 @@ test "a folder obeys the nearest option above it, and so does the script" with s
       "No shortcut goes in Finance/2027/Budget",
     ]
 
-    expect run_command("d wanted.csv --script {options}").stdout
-      .ends_with("cd /here/d\nln -sT -- 2027/Budget/plan.ods 'Finance/Shortcut to plan.ods'\n")
+    ending = """
+      all_there=true
+      is_real_folder Finance || gone Finance
+      [ -f Finance/2027/Budget/plan.ods ] || gone Finance/2027/Budget/plan.ods
+      $all_there || exit 1
+
+      ln -sT -- 2027/Budget/plan.ods 'Finance/Shortcut to plan.ods'
+
+      """
+    expect run_command("d wanted.csv --script {options}").stdout.ends_with(ending)
   })
 }
 
