@@ -1465,5 +1465,12 @@ test "shared forms get their shortcuts, and the projects get none" with scenario
 
       """
     expect run_command("-n 3 drive wanted.csv") == CommandResult { stdout: expected }
+
+    for p in 0..4 {
+      make_change(:link("Projects/y0/p{p}/Forms", "Finance/Office/Shared/Forms"))
+    }
+
+    expect run_command("-n 3 drive wanted.csv")
+      == CommandResult { stdout: expected.replace(" 0 links", " 4 links") }
   })
 }
