@@ -1,6 +1,7 @@
 #!/usr/bin/env python3
 """Surveys a drive on which each of 20,000 projects has a link to the forms that are wanted."""
 import os
+import random
 import subprocess
 
 FORMS = "Finance/Office/Shared/Forms"
@@ -28,3 +29,25 @@ without_links = survey()
 for project in PROJECTS:
     link(f"{project}/Forms", FORMS)
 assert survey() == without_links.replace(" 0 links", " 20,000 links", 1)
+
+# Nor does it matter how full a project is, how deep its link is, or whether that leads to a part of
+# the forms or another project. Each has one way on, so from the top, a shortcut to where that leads
+# does better. From Projects, which is off the forms' routes, one to a project could be the best.
+rng = random.Random(1)
+links = []
+for project in PROJECTS:
+    os.remove(f"{project}/Forms")
+    folder = project + rng.choice(["", "", "", "/docs", "/docs/admin"])
+    os.makedirs(folder, exist_ok=True)
+    for n in range(rng.choice([0, 0, 0, 1, 4])):
+        open(f"{project}/note {n}", "w").close()
+    file = rng.choice(WANTED)
+    others = [os.path.dirname(FORMS), os.path.dirname(file), file, rng.choice(PROJECTS)]
+    links.append((f"{folder}/link", rng.choice([FORMS] * 4 + others)))
+
+cases = [["--not-in", "Projects", "--name-cost", price] for price in ["1", "50"]]
+without_links = [survey(*options) for options in cases]
+for at, target in links:
+    link(at, target)
+for options, expected in zip(cases, without_links):
+    assert survey(*options) == expected.replace(" 0 links", " 20,000 links", 1)
