@@ -1,5 +1,7 @@
 // Chooses shortcuts, one at a time. Each is the one that saves the most, given those before it.
 // Then each is reconsidered, since later ones may have taken over its work.
+part prospects
+
 import ./candidates
 import ./drives { Drive, Place, PlaceId, Shortcut }
 import ./loops { Sources }
@@ -13,6 +15,7 @@ type Search {
   drive: Drive,
   prices: Prices,
   frequencies: Map<PlaceId, Int>,
+  is_on_route: List<Bool>,  // whether each place is on today's route to a wanted file
   allowed: List<Shortcut>,
   can_loop: Bool,    // whether allowed shortcuts may make a loop together
   sources: Sources,  // of the whole drive, since a loop may go anywhere
@@ -20,9 +23,6 @@ type Search {
   claim every shortcut in @allowed { shortcut.target < @sources.by_place.size }
 
 type Offer { shortcut: Shortcut, saving: i128 }
-
-// A wanted file, and the cost of getting to it from some place.
-type Onward { file: PlaceId, frequency: Int, cost: Int }
 
 // A folder that could hold a shortcut to any of `targets`. None would save more than `bound`.
 type Host { folder: PlaceId, targets: List<PlaceId> = [], bound: i128 = 0 }
@@ -126,6 +126,7 @@ fn Search.new(drive: Drive, prices: Prices, wants: [Want]) -> Search {
     drive: Drive { places, starts: drive.starts },
     prices,
     frequencies,
+    is_on_route: on_routes(drive, prices, wants),
     allowed,
     can_loop: not drive.well_known.is_empty(),
     sources,
@@ -146,12 +147,16 @@ fn Search.best_after(self, chosen: [Shortcut]) -> Offer? {
   now = routes.explore(drive, @prices)
   total = @total(now)
 
-  var onward = Map<PlaceId, List<Onward>>(), hosts = Map<PlaceId, Host>()
+  var prospects = Prospects(self, drive, now)
+  var bounds = Map<(PlaceId, Group), i128>(), hosts = Map<PlaceId, Host>()
   for Shortcut { folder, target } in @allowed {
     invariant every id, host in hosts { host.folder == id and @allows_all_of(host) }
 
-    files = onward.get_or_insert_by(target, () => @files_beyond(drive, now, target))
-    bound = gain(files, now, @cost_through(drive, now, folder))
+    arrival = @cost_through(drive, now, folder)
+    if arrival >= prospects.horizons[target] { continue }
+    group = prospects.group_of(self, drive, target)
+    files = prospects.files[group]
+    bound = bounds.get_or_insert_by((folder, group), () => gain(files, now, arrival))
     if bound == 0 { continue }
     edit host = hosts.get_or_insert(folder, Host { folder })
     host.targets.push(target)
@@ -168,10 +173,14 @@ fn Search.best_after(self, chosen: [Shortcut]) -> Offer? {
     clutter = @total(cluttered) - total
     arrival = @cost_through(drive, now, host.folder)
     leads_back = if @can_loop { @sources.leading_to(host.folder, chosen) } else { Set<PlaceId>() }
+    var tried = Set<Group>()
     for target in host.targets {
       if leads_back.has(target) { continue }
-      files = onward.get(target) else panic("every target was explored")
-      saving = gain(files, cluttered, arrival) - clutter
+
+      // The rest of a group would save just what its first does.
+      group = prospects.group_of(self, drive, target)
+      if not tried.add(group) { continue }
+      saving = gain(prospects.files[group], cluttered, arrival) - clutter
       if saving > (best?.saving else 0) {
         proof if @can_loop and @allows(chosen) {
           loops.one_more_makes_no_loop(@sources, chosen, leads_back, Shortcut {
@@ -191,18 +200,6 @@ fn Search.best_after(self, chosen: [Shortcut]) -> Offer? {
 // The cost of getting to the target of a new shortcut in `folder`.
 fn Search.cost_through(self, drive: Drive, now: Arrivals, folder: PlaceId) -> Int {
   cost_of(now, folder) + @prices.of_visit(drive.places[folder]) + @prices.name
-}
-
-// The wanted files that a shortcut to `target` could bring closer. It can't help with a place
-// that's no nearer to the target than to a start. Clutter doesn't change these costs, since a
-// target that's offered never leads back to the shortcut's folder.
-fn Search.files_beyond(self, drive: Drive, now: Arrivals, target: PlaceId) -> List<Onward> {
-  arrivals = routes.explore_from(drive, @prices, [target], (at, cost) => cost < cost_of(now, at))
-  arrivals.filter_map((file, arrival) => Onward {
-    file,
-    frequency: try @frequencies.get(file),
-    cost: arrival.cost,
-  })
 }
 
 // What people gain over `otherwise` if they can get to the files' starting place for `arrival`.

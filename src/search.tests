@@ -169,3 +169,45 @@ test "teams that want each other's folders get the best that's safe together" (
   expect_best_offers(drive, usual, wants)
   expect_no_better_swap(drive, usual, wants, limit % 5)
 }
+
+test "a folder that no route uses is the best target if its links gather the wanted files" {
+  var drive = drive_of(["a/b/c/d/one", "w/x/y/z/two"])
+  wants = [want(drive, "a/b/c/d/one", 5), want(drive, "w/x/y/z/two", 5)]
+  for (project, names) in [("projects/full", 1), ("projects/tidy", 0), ("projects/twin", 0)] {
+    samples.add(edit drive, project, :folder)
+    crowd(edit drive, project, names)
+    for each in wants { samples.link(edit drive, project, each.name) }
+  }
+
+  crowd(edit drive, "projects", 100)
+  expect choose(drive, usual, wants, 1) == [shortcut(drive, "", "projects/tidy")]
+}
+
+// Their links have few targets, so the projects often join the routes at the same places. Some lead
+// on to each other, or back to a shortcut's folder.
+test "projects that link to the same places get the best offers too" (
+  needs: List<samples.Small>,
+  projects: List<(samples.Small, List<(u8, Bool)>)>,
+  is_well_known: Bool,
+  name_price: samples.Small,
+) {
+  var drive = drive_of(["a/b/c/one", "a/b/c/two", "a/b/d/three", "x/y/z/four", "x/y/z/five"])
+  var targets: List<Text> = ["a/b/c", "x/y/z", "a/b/d/three", "a/b", "p"]
+  hall = samples.add(edit drive, "p", :folder)
+  samples.add(edit drive, "p/q", :folder)
+  crowd(edit drive, "p/q", 100)
+  for number, (names, drawn_links) in projects.first_items(6) {
+    project = "p/q/{number}"
+    samples.add(edit drive, project, :folder)
+    crowd(edit drive, project, names % 3)
+    for (to, is_hidden) in drawn_links.first_items(3) {
+      samples.link(edit drive, project, targets[to % targets.size], is_hidden and to % 5 == 4)
+    }
+
+    targets.push(project)
+  }
+
+  if is_well_known { drive.well_known = [hall] }
+  wants = samples.wants_in(drive, needs.map(need => u32(need)))
+  expect_best_offers(drive, Prices { folder: 10, name: name_price }, wants)
+}
