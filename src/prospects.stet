@@ -76,12 +76,21 @@ fn Prospects.group_of(edit self, search: Search, drive: Drive, target: PlaceId) 
 // wanted file costs from there, since the files are on those routes too.
 fn Prospects.joins_from(self, search: Search, drive: Drive, target: PlaceId) -> List<Join> {
   if search.is_on_route[target] { return [(target, 0)] }
-  var joins = Map<PlaceId, Int>()
-  _ = routes.explore_from(drive, search.prices, [target], (at, cost) => {
-    if not @could_help(at, cost) { return false }
-    if search.is_on_route[at] { joins[at] = min(joins.get(at) else cost, cost) }
-    not search.is_on_route[at]
+  off_route = routes.explore_from(drive, search.prices, [target], (at, cost) => {
+    not search.is_on_route[at] and @could_help(at, cost)
   })
+
+  var joins = Map<PlaceId, Int>()
+  for folder, arrival in off_route {
+    cost = arrival.cost + search.prices.of_visit(drive.places[folder])
+    for way in drive.places[folder].ways {
+      if way.is_hidden or not search.is_on_route[way.to] or not @could_help(way.to, cost) {
+        continue
+      }
+
+      joins[way.to] = min(joins.get(way.to) else cost, cost)
+    }
+  }
 
   joins.map((at, cost) => (at, cost)).sorted()
 }
