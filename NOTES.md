@@ -1,7 +1,10 @@
 # Notes
 
 ## Open questions
-None.
+- **Is a shortcut's folder gone if it was moved, and a link left in its place?** The script says so, and
+  makes no links. The shortcut would land in the new place, which may be ruled out (rule 8), and where a
+  relative target may lead elsewhere. A target that's now behind such a link still counts as there. The
+  alternative is to go ahead whenever the new link would work.
 
 ## Rules that must always hold
 1. No proposed shortcut lets me browse in a circle, back to the folder that it's in, whether alone
@@ -78,4 +81,4 @@ None.
 - The report shows control characters, and bytes that aren't UTF-8, as U+FFFD. The script has the
   exact names. It never replaces anything, and stops at the first link that it can't make.
 - For the script, a target is gone if it can't be found, or is now a folder where it was a file or the
-  other way round. A shortcut's folder is gone too if its path below the top now goes through a link.
+  other way round.

@@ -101,7 +101,19 @@ by a broken link, is called "Shortcut to NAME" after all, with a number if it ne
 
 On a drive of a million names that's already in the disk cache, with 1,000 wanted files, five
 shortcuts take about 4 seconds and 170 MB, even with ten of each folder option. Two hundred take about
-25 seconds, or 45 with those options.
+25 seconds, or 45 with those options. Where 20,000 folders each link to a folder of 1,000 wanted files,
+twenty shortcuts take about 3 seconds and 25 MB. If each also has its own mix of links to parts of that
+folder, they take about 10 seconds and 450 MB.
+
+## Limits
+
+- **A survey can't notice every change to the drive.** It reads one folder at a time. A wanted file
+  that's saved meanwhile keeps its route. One that's moved, or whose folder is, is shown as it was or
+  left out, as missing or with "it changed during the survey". But other changes may be missed or only
+  half seen, and an editor's temporary file counts as a name if it's there when its folder is read. The
+  script checks only that each folder and target is still there when it starts.
+- **A shortcut leads to its target's real path.** So it won't follow a link such as Budget/Current to a
+  new year, even if the list names the file by that link.
 
 ## What's proved, and what isn't
 
@@ -138,9 +150,13 @@ Only tested:
 - The scan itself: resolving links, noticing broken ones, telling places apart, finding what's
   readable, and ruling out folders that are outside the drive, mounted twice or too deep for a
   shortcut. Second disks, bind mounts and disks that ignore case are only simulated.
+- That the file at a route's end is the one that was listed, and not a hard link or a neighbor, and that
+  a shortcut's target is a path that the survey found. Generated drives are surveyed with hard links, and
+  with files saved or moved partway.
 - That a shortcut to a file leads to one that can be read.
 - Reading the options and the list, and writing the report and the script. That includes that the
-  script makes each link with the name, folder and target that the report gives.
+  script makes each link with the name, folder and target that the report gives, and none if a folder
+  or a target is gone.
 - Which name each shortcut gets, that it fits the disk, and that it brings no broken link back to
   life. The proofs rely on that, since they take a new link to change nothing else.
 
@@ -148,3 +164,4 @@ test/apply.py surveys 500 random real drives, with symbolic links, hard links, h
 folders that were moved out, at various prices. On 160 it draws folder options too, in any spelling
 and order, and on 100 the names repeat. It follows each printed route on the disk, makes the links one
 at a time to check each saving, folder and name, and takes each away again to see that it was needed.
+Then it moves a folder or a target away, and checks that the script makes nothing.
