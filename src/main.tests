@@ -6,22 +6,30 @@ import unix { FileControl, FileInfo }
 import server/scenarios { CommandResult, main_host, run_command, start_command, write_file }
 import ./drives
 
-const list = "file,frequency\nFinance/2027/Budget/plan.ods,40\nHR/leave.ods,1\n"
-
-fn with_drive(scene: fn()) {
+// Runs the scene beside a folder called drive, which holds `files`, and wanted.csv.
+fn with_drive(files: [Text], rows: [Text], scene: fn()) {
   scenarios.run(main, autostart: false, () => {
-    write_file("wanted.csv", list)
-    write_file("d/Finance/2027/Budget/plan.ods", "")
-    write_file("d/HR/leave.ods", "")
-    for n in 0..20 { write_file("d/Finance/memo {n}", "") }
+    write_file("wanted.csv", list_of(rows))
+    for file in files { write_file("drive/{file}", "") }
     scene()
   })
 }
 
+fn list_of(rows: [Text]) -> Text { "file,frequency\n{rows.map(row => "{row}\n").join("")}" }
+
+const usual_rows: List<Text> = ["Finance/2027/Budget/plan.ods,40", "HR/leave.ods,1"]
+
+// A much-used file lies below a crowded folder, and a rarely used one is near the top.
+fn with_usual_drive(scene: fn()) {
+  with_drive(files_in(usual_rows) + List.filled_by(20, n => "Finance/memo {n}"), usual_rows, scene)
+}
+
+fn files_in(rows: [Text]) -> List<Text> { rows.map(row => Text(row.cut_last(',').0)) }
+
 test "the whole report" with scenarios {
-  with_drive(() => {
+  with_usual_drive(() => {
     expected = """
-      Surveyed 5 folders and 0 links in d
+      Surveyed 5 folders and 0 links in drive
       Opening a folder costs 10, and scanning a name costs 1.
 
       Proposed shortcuts
@@ -48,27 +56,28 @@ test "the whole report" with scenarios {
         saved   2,079 (79%)
 
       """
-    expect run_command("d wanted.csv") == CommandResult { stdout: expected }
-    expect run_command("d -", input: list) == CommandResult { stdout: expected }
+    expect run_command("drive wanted.csv") == CommandResult { stdout: expected }
+    expect run_command("drive -", input: list_of(usual_rows)) == CommandResult { stdout: expected }
   })
 }
 
 test "the report names the drive as it was typed, and the script by its real path" with scenarios {
-  with_drive(() => {
-    for typed in ["d/", "./d", "d//HR/..", "/here/d"] {
+  with_usual_drive(() => {
+    for typed in ["drive/", "./drive", "drive//HR/..", "/here/drive"] {
       expect run_command("{typed} wanted.csv").stdout
         .starts_with("Surveyed 5 folders and 0 links in {typed}\n")
-      expect run_command("{typed} wanted.csv --script").stdout.contains("\ncd /here/d || exit 1\n")
+      expect run_command("{typed} wanted.csv --script").stdout
+        .contains("\ncd /here/drive || exit 1\n")
     }
   })
 }
 
 test "the script makes the same shortcuts" with scenarios {
-  with_drive(() => {
+  with_usual_drive(() => {
     expected = """
       #!/bin/sh
       set -e
-      cd /here/d || exit 1
+      cd /here/drive || exit 1
 
       gone() \{
         printf '%s is gone, so no shortcut was made\\n' "$1" >&2
@@ -88,35 +97,35 @@ test "the script makes the same shortcuts" with scenarios {
       ln -sT -- Finance/2027/Budget/plan.ods 'Shortcut to plan.ods'
 
       """
-    expect run_command("d wanted.csv --script") == CommandResult { stdout: expected }
+    expect run_command("drive wanted.csv --script") == CommandResult { stdout: expected }
   })
 }
 
 test "the user sets the prices" with scenarios {
-  with_drive(() => {
-    result = run_command("d wanted.csv --folder-cost 3 --name-cost 2")
+  with_usual_drive(() => {
+    result = run_command("drive wanted.csv --folder-cost 3 --name-cost 2")
     expect result.stdout.contains("4 folders, 25 names: 62 x 40 = 2,480\n")
   })
 }
 
 test "names that start with a dot are scanned and browsed through only with --hidden"
     with scenarios {
-  with_drive(() => {
-    write_file("d/HR/.drafts/pay.ods", "")
+  with_usual_drive(() => {
+    write_file("drive/HR/.drafts/pay.ods", "")
     rows = "file,frequency\nHR/leave.ods,1\nHR/.drafts/pay.ods,1\n"
-    plain = run_command("d - -n 0", input: rows)
+    plain = run_command("drive - -n 0", input: rows)
     expect plain.exit_code == 1 and plain.stdout.contains("2 folders, 3 names: 23 x 1 = 23\n")
     expect plain.stdout.ends_with("HR/.drafts/pay.ods: no route leads to it from the top\n")
 
-    shown = run_command("d - -n 0 --hidden", input: rows)
+    shown = run_command("drive - -n 0 --hidden", input: rows)
     expect shown.exit_code == 0 and shown.stdout.contains("2 folders, 4 names: 24 x 1 = 24\n")
     expect shown.stdout.contains("before  HR > .drafts > pay.ods\n")
   })
 }
 
 test "a shortcut below the top is reported and made in its own folder" with scenarios {
-  with_drive(() => {
-    write_file("d/busy.ods", "")
+  with_usual_drive(() => {
+    write_file("drive/busy.ods", "")
     rows = "file,frequency\nbusy.ods,100\nFinance/2027/Budget/plan.ods,1\n"
     proposal = """
       1. Shortcut to plan.ods
@@ -125,34 +134,34 @@ test "a shortcut below the top is reported and made in its own folder" with scen
            saves  21 (21 gained, less 0 for clutter)
 
       """
-    expect run_command("d -", input: rows).stdout.contains(proposal)
-    expect run_command("d - --script", input: rows).stdout
+    expect run_command("drive -", input: rows).stdout.contains(proposal)
+    expect run_command("drive - --script", input: rows).stdout
       .ends_with("ln -sT -- 2027/Budget/plan.ods 'Finance/Shortcut to plan.ods'\n")
   })
 }
 
 test "five shortcuts are proposed unless the user asks for another number" with scenarios {
-  with_drive(() => {
+  with_usual_drive(() => {
     files = List.filled_by(7, n => "Finance/{n}/a/b/sheet {n}")
-    for file in files { write_file("d/{file}", "") }
-    rows = "file,frequency\n{files.map(file => "{file},1\n").join("")}"
-    expect run_command("d -", input: rows).stdout.count("     saves  ") == 5
-    expect run_command("d - -n 6", input: rows).stdout.count("     saves  ") == 6
+    for file in files { write_file("drive/{file}", "") }
+    rows = list_of(files.map(file => "{file},1"))
+    expect run_command("drive -", input: rows).stdout.count("     saves  ") == 5
+    expect run_command("drive - -n 6", input: rows).stdout.count("     saves  ") == 6
   })
 }
 
 test "with no shortcuts allowed, or nothing wanted, nothing is saved" with scenarios {
-  with_drive(() => {
-    limited = run_command("d wanted.csv -n 0").stdout
+  with_usual_drive(() => {
+    limited = run_command("drive wanted.csv -n 0").stdout
     expect limited.contains("shortcuts\n  none\n") and limited.ends_with("2,623\n  saved       0\n")
-    empty = run_command("d -", input: "file,frequency\n")
+    empty = run_command("drive -", input: "file,frequency\n")
     expect empty.exit_code == 0 and empty.stdout.ends_with("before  0\n  after   0\n  saved   0\n")
   })
 }
 
 test "a wanted file that can't be priced is named, and the exit code says so" with scenarios {
-  with_drive(() => {
-    result = run_command("d -", input: "file,frequency\nHR/leave.ods,2\nHR/gone.ods,9\n")
+  with_usual_drive(() => {
+    result = run_command("drive -", input: "file,frequency\nHR/leave.ods,2\nHR/gone.ods,9\n")
     expect result.exit_code == 1 and result.stdout.contains("before  46\n")
     expect result.stdout.ends_with("in the totals\n  HR/gone.ods: no such file or folder\n")
     expect result.stderr == "shortcuts: 1 wanted file couldn't be priced\n"
@@ -160,17 +169,20 @@ test "a wanted file that can't be priced is named, and the exit code says so" wi
 }
 
 test "no shortcut leads to what can't be read" with scenarios {
-  with_drive(() => {
-    write_file("d/Finance/2027/Budget/actuals.ods", "")
-    write_file("d/Finance/2027/Budget/salaries/ann.ods", "")
-    rows = "{list}Finance/2027/Budget/actuals.ods,40\nFinance/2027/Budget/salaries/ann.ods,1\n"
-    expect run_command("d - -n 1", input: rows).stdout.contains("1. Shortcut to Budget\n")
+  with_usual_drive(() => {
+    write_file("drive/Finance/2027/Budget/actuals.ods", "")
+    write_file("drive/Finance/2027/Budget/salaries/ann.ods", "")
+    more: List<Text> = [
+      "Finance/2027/Budget/actuals.ods,40", "Finance/2027/Budget/salaries/ann.ods,1",
+    ]
+    rows = list_of(usual_rows + more)
+    expect run_command("drive - -n 1", input: rows).stdout.contains("1. Shortcut to Budget\n")
 
     main_host().edit_disk(disk => {
-      disk.denied = ["d/Finance/2027/Budget/plan.ods", "d/Finance/2027/Budget/salaries"]
+      disk.denied = ["drive/Finance/2027/Budget/plan.ods", "drive/Finance/2027/Budget/salaries"]
     })
 
-    result = run_command("d - -n 1", input: rows)
+    result = run_command("drive - -n 1", input: rows)
     expect result.exit_code == 1 and result.stdout.contains("1. Shortcut to actuals.ods\n")
 
     // This disk even refuses to say what kind of thing plan.ods is, so it isn't surveyed either.
@@ -189,23 +201,23 @@ test "no shortcut leads to what can't be read" with scenarios {
 }
 
 test "a hidden folder that can't be read could hide a loop too" with scenarios {
-  with_drive(() => {
-    write_file("d/Finance/2027/Budget/actuals.ods", "")
-    write_file("d/Finance/2027/Budget/.private/notes", "")
-    rows = "{list}Finance/2027/Budget/actuals.ods,39\n"
-    expect run_command("d - -n 1", input: rows).stdout.contains("1. Shortcut to Budget\n")
+  with_usual_drive(() => {
+    write_file("drive/Finance/2027/Budget/actuals.ods", "")
+    write_file("drive/Finance/2027/Budget/.private/notes", "")
+    rows = list_of(usual_rows + ["Finance/2027/Budget/actuals.ods,39"])
+    expect run_command("drive - -n 1", input: rows).stdout.contains("1. Shortcut to Budget\n")
 
-    main_host().edit_disk(disk => { disk.denied = ["d/Finance/2027/Budget/.private"] })
-    report = run_command("d - -n 1", input: rows).stdout
+    main_host().edit_disk(disk => { disk.denied = ["drive/Finance/2027/Budget/.private"] })
+    report = run_command("drive - -n 1", input: rows).stdout
     expect report.starts_with("Surveyed 5 folders") and report.contains("1. Shortcut to plan.ods\n")
     expect report.ends_with("leads here\n  Finance/2027/Budget/.private: access is denied\n")
   })
 }
 
 test "a name can't forge a line of the report or steer the terminal" with scenarios {
-  with_drive(() => {
-    write_file("d/a\nb\u{1b}[2J", "")
-    result = run_command("d -", input: "file,frequency\n\"a\nb\u{1b}[2J\",1\n")
+  with_usual_drive(() => {
+    write_file("drive/a\nb\u{1b}[2J", "")
+    result = run_command("drive -", input: "file,frequency\n\"a\nb\u{1b}[2J\",1\n")
     expect result.stdout.contains("before  a\u{fffd}b\u{fffd}[2J\n")
   })
 }
@@ -215,19 +227,20 @@ fn refusal(message: Str) -> CommandResult {
 }
 
 test "input that can't be used is refused" with scenarios {
-  with_drive(() => {
+  with_usual_drive(() => {
     expect run_command("x wanted.csv")
       == refusal(`can't read the drive: "x": no such file or folder`)
-    expect run_command("d x") == refusal(`can't read the wanted list: "x": no such file or folder`)
-    expect run_command("d -", input: "file\n")
+    expect run_command("drive x")
+      == refusal(`can't read the wanted list: "x": no such file or folder`)
+    expect run_command("drive -", input: "file\n")
       == refusal("in the wanted list, the first line has no column called frequency")
-    expect run_command("d wanted.csv --name-cost -1").exit_code == 2
+    expect run_command("drive wanted.csv --name-cost -1").exit_code == 2
   })
 }
 
 test "a reader that goes away ends the tool with 141" with scenarios {
-  with_drive(() => {
-    process = start_command("d wanted.csv")
+  with_usual_drive(() => {
+    process = start_command("drive wanted.csv")
     process.close_output()
     expect process.wait_for_exit(1m) == 141
   })
@@ -243,14 +256,6 @@ const office: List<Text> = [
   "readme.txt",
 ]
 
-fn with_files(files: [Text], rows: [Text], scene: fn()) {
-  scenarios.run(main, autostart: false, () => {
-    write_file("wanted.csv", "file,frequency\n{rows.join("\n")}\n")
-    for file in files { write_file("drive/{file}", "") }
-    scene()
-  })
-}
-
 test "routes begin at the cheapest start, which may give a hidden file its only one"
     with scenarios {
   files: List<Text> = office + [".team/Drafts/draft.ods"]
@@ -258,7 +263,7 @@ test "routes begin at the cheapest start, which may give a hidden file its only 
     "Finance/Budget/2027/Operating/Final/plan.ods,40", "HR/Payroll/Tables/pay.ods,10",
     ".team/Drafts/draft.ods,2",
   ]
-  with_files(files, rows, () => {
+  with_drive(files, rows, () => {
     expected = """
       Surveyed 14 folders and 0 links in drive
       Opening a folder costs 10, and scanning a name costs 1.
@@ -298,10 +303,10 @@ test "routes begin at the cheapest start, which may give a hidden file its only 
 }
 
 test "a folder is reported once by its real path, with the top first" with scenarios {
-  with_drive(() => {
-    write_file("d/-old/notes", "")
-    write_file("d/hr/notes", "")
-    report = run_command("d wanted.csv --start hr --start HR --start . --start=-old").stdout
+  with_usual_drive(() => {
+    write_file("drive/-old/notes", "")
+    write_file("drive/hr/notes", "")
+    report = run_command("drive wanted.csv --start hr --start HR --start . --start=-old").stdout
     expect report.lines()[2..7] == [
       "Routes may also start in the top folder",
       "Routes may also start in -old",
@@ -311,26 +316,27 @@ test "a folder is reported once by its real path, with the top first" with scena
     ]
 
     expect report.contains("before  Finance > 2027 > Budget > plan.ods\n")
-    others =
-      "--start ./-old/ --start /here/d --start /here/d/HR --start HR/.. --start hr --start hr"
-    expect run_command("d wanted.csv {others}").stdout == report
+    others = "--start ./-old/ --start /here/drive --start /here/drive/HR --start HR/.. --start hr --start hr"
+    expect run_command("drive wanted.csv {others}").stdout == report
   })
 }
 
 test "a folder that can't be used is refused, as it was typed" with scenarios {
-  with_drive(() => {
-    write_file("d2/notes", "")
+  with_usual_drive(() => {
+    write_file("drive2/notes", "")
     option = each("--start", "--in", "--not-in")
     for (typed, reason) in [
       ("./Finance//Budgte", "no such file or folder"),
       ("HR/leave.ods", "it isn't a folder"),
-      ("../d2", "it's outside the drive"),
+      ("../drive2", "it's outside the drive"),
       ("/here", "it's outside the drive"),
     ] {
-      expect run_command("d wanted.csv {option} {typed}") == refusal("{option} {typed}: {reason}")
+      expect run_command("drive wanted.csv {option} {typed}")
+        == refusal("{option} {typed}: {reason}")
     }
 
-    expect run_command("d wanted.csv {option} ''") == refusal("{option} \"\": no folder is named")
+    expect run_command("drive wanted.csv {option} ''")
+      == refusal("{option} \"\": no folder is named")
   })
 }
 
@@ -338,7 +344,7 @@ test "no shortcut goes in or below a folder that's ruled out, even a start" with
   rows: List<Text> = [
     "Finance/Budget/2027/Operating/Final/plan.ods,40", "HR/Payroll/Tables/pay.ods,10",
   ]
-  with_files(office, rows, () => {
+  with_drive(office, rows, () => {
     expected = """
       Surveyed 12 folders and 0 links in drive
       Opening a folder costs 10, and scanning a name costs 1.
@@ -375,9 +381,9 @@ test "no shortcut goes in or below a folder that's ruled out, even a start" with
 }
 
 test "a folder obeys the nearest option above it, and so does the script" with scenarios {
-  with_drive(() => {
+  with_usual_drive(() => {
     options = "--not-in Finance/2027/Budget --in Finance --not-in ."
-    expect run_command("d wanted.csv {options}").stdout.lines()[2..5] == [
+    expect run_command("drive wanted.csv {options}").stdout.lines()[2..5] == [
       "Shortcuts may go in Finance",
       "No shortcut goes in the top folder",
       "No shortcut goes in Finance/2027/Budget",
@@ -392,13 +398,13 @@ test "a folder obeys the nearest option above it, and so does the script" with s
       ln -sT -- 2027/Budget/plan.ods 'Finance/Shortcut to plan.ods'
 
       """
-    expect run_command("d wanted.csv --script {options}").stdout.ends_with(ending)
+    expect run_command("drive wanted.csv --script {options}").stdout.ends_with(ending)
   })
 }
 
 test "a misspelled folder isn't ignored, and none can be both allowed and ruled out"
     with scenarios {
-  with_files(office, ["Finance/Budget/2027/Operating/Final/plan.ods,40"], () => {
+  with_drive(office, ["Finance/Budget/2027/Operating/Final/plan.ods,40"], () => {
     expect run_command("--not-in Finance/Budgte drive wanted.csv")
       == refusal("--not-in Finance/Budgte: no such file or folder")
     expect run_command("--in Finance/Budget --not-in ./Finance/Budget/ drive wanted.csv")
@@ -412,7 +418,7 @@ test "a folder that --in names takes shortcuts that are off today's routes" with
     "Finance/Budget Old/2020/Signed/old.ods,3",
     "HR/Payroll/Tables/pay.ods,10",
   ]
-  with_files(office, rows, () => {
+  with_drive(office, rows, () => {
     expected = """
       Surveyed 12 folders and 0 links in drive
       Opening a folder costs 10, and scanning a name costs 1.
@@ -460,7 +466,7 @@ test "a start that --in names serves files anywhere on the drive" with scenarios
   rows: List<Text> = [
     "Finance/Budget/2027/Operating/Final/plan.ods,40", "HR/Payroll/Tables/pay.ods,10",
   ]
-  with_files(office, rows, () => {
+  with_drive(office, rows, () => {
     expected = """
       Surveyed 12 folders and 0 links in drive
       Opening a folder costs 10, and scanning a name costs 1.
@@ -505,7 +511,7 @@ test "the three options combine, each folder obeying the nearest" with scenarios
     "Finance/Budget/2027/Operating/Final/plan.ods,40",
     "Finance/Budget Old/2020/Signed/old.ods,3",
   ]
-  with_files(office, rows, () => {
+  with_drive(office, rows, () => {
     expected = """
       Surveyed 12 folders and 0 links in drive
       Opening a folder costs 10, and scanning a name costs 1.
@@ -562,7 +568,7 @@ test "two teams' shortcuts to each other's folders would make a loop, so only on
     "Finance/Divisions/Budget/c.ods,10", "HR/Divisions/Payroll/d.ods,6",
     "HR/Divisions/Payroll/e.ods,5", "HR/Divisions/Payroll/f.ods,4",
   ]
-  with_files(files, rows, () => {
+  with_drive(files, rows, () => {
     expected = """
       Surveyed 9 folders and 0 links in drive
       Opening a folder costs 10, and scanning a name costs 1.
@@ -626,18 +632,18 @@ test "two teams' shortcuts to each other's folders would make a loop, so only on
 }
 
 test "a folder that --in names gets no shortcuts if nobody can open it" with scenarios {
-  with_drive(() => {
-    write_file("d/.team/notes", "")
-    alone = run_command("d wanted.csv --in .team")
+  with_usual_drive(() => {
+    write_file("drive/.team/notes", "")
+    alone = run_command("drive wanted.csv --in .team")
     expect alone.exit_code == 0 and alone.stdout.contains("shortcuts\n  none\n")
-    expect run_command("d wanted.csv --in .team --start .team").stdout
+    expect run_command("drive wanted.csv --in .team --start .team").stdout
       .contains("after   from .team: [Shortcut to plan.ods]\n")
   })
 }
 
 test "a shortcut's name starts with a dot only if people see such names" with scenarios {
   files: List<Text> = [".team/a/b/plan.ods", "Fire/a/b/plan.ods"]
-  with_files(files, files.map(file => "{file},10"), () => {
+  with_drive(files, files.map(file => "{file},10"), () => {
     command = "drive wanted.csv --start .team --in . --not-in .team"
     plain = run_command(command).stdout
     expect plain.contains("after   [Shortcut to plan.ods]\n")
@@ -646,15 +652,13 @@ test "a shortcut's name starts with a dot only if people see such names" with sc
   })
 }
 
-fn files_in(rows: [Text]) -> List<Text> { rows.map(row => Text(row.cut_last(',').0)) }
-
 test "shortcuts to files of the same name are told apart, and the others keep their names"
     with scenarios {
   rows: List<Text> = [
     "Finance/Operating/Departments/Police/Worksheet.xlsx,60",
     "Finance/Operating/Departments/Fire/Worksheet.xlsx,45", "Finance/Capital/Current/CIP.xlsx,30",
   ]
-  with_files(files_in(rows), rows, () => {
+  with_drive(files_in(rows), rows, () => {
     expected = """
       Surveyed 8 folders and 0 links in drive
       Opening a folder costs 10, and scanning a name costs 1.
@@ -711,7 +715,7 @@ test "so are shortcuts to folders" with scenarios {
     "Finance/Cycles/FY2026/Operating/Departments/Parks.xlsx,21",
     "Finance/Cycles/FY2026/Operating/Departments/Library.xlsx,14",
   ]
-  with_files(files_in(rows), rows, () => {
+  with_drive(files_in(rows), rows, () => {
     expected = """
       Surveyed 9 folders and 0 links in drive
       Opening a folder costs 10, and scanning a name costs 1.
@@ -783,7 +787,7 @@ test "each shortcut takes only as many names as it needs" with scenarios {
     "Budget/2027/Fire/plan.ods,50", "Budget/2026/Fire/plan.ods,40",
     "Budget/2027/Police/plan.ods,30",
   ]
-  with_files(files_in(rows), rows, () => {
+  with_drive(files_in(rows), rows, () => {
     expected = """
       Surveyed 7 folders and 0 links in drive
       Opening a folder costs 10, and scanning a name costs 1.
@@ -833,7 +837,7 @@ test "shortcuts in different folders aren't compared" with scenarios {
   rows: List<Text> = [
     "Fire/Budget/Drafts/Current/plan.ods,50", "Police/Budget/Drafts/Current/plan.ods,40",
   ]
-  with_files(files_in(rows) + ["Police/roster.ods"], rows, () => {
+  with_drive(files_in(rows) + ["Police/roster.ods"], rows, () => {
     expected = """
       Surveyed 9 folders and 0 links in drive
       Opening a folder costs 10, and scanning a name costs 1.
@@ -878,7 +882,7 @@ test "a shortcut whose new name is taken is named as before, and the other isn't
     "Finance/Operating/Departments/Police/Worksheet.xlsx,60",
     "Finance/Operating/Departments/Fire/Worksheet.xlsx,45",
   ]
-  with_files(files_in(rows) + ["FIRE - worksheet.xlsx"], rows, () => {
+  with_drive(files_in(rows) + ["FIRE - worksheet.xlsx"], rows, () => {
     expected = """
       Surveyed 6 folders and 0 links in drive
       Opening a folder costs 10, and scanning a name costs 1.
@@ -917,7 +921,7 @@ test "a shortcut whose new name is taken is named as before, and the other isn't
 
 test "a path that ends another gives all of its names" with scenarios {
   rows: List<Text> = ["Archive/Budget/Final/plan.ods,50", "Budget/Final/plan.ods,40"]
-  with_files(files_in(rows), rows, () => {
+  with_drive(files_in(rows), rows, () => {
     expected = """
       Surveyed 6 folders and 0 links in drive
       Opening a folder costs 10, and scanning a name costs 1.
@@ -956,7 +960,7 @@ test "a path that ends another gives all of its names" with scenarios {
 
 test "paths are compared without regard to case, and spelled as they are" with scenarios {
   rows: List<Text> = ["Budget/North/Final/Plan.ods,50", "Budget/South/final/plan.ods,40"]
-  with_files(files_in(rows), rows, () => {
+  with_drive(files_in(rows), rows, () => {
     expected = """
       Surveyed 6 folders and 0 links in drive
       Opening a folder costs 10, and scanning a name costs 1.
@@ -997,7 +1001,7 @@ test "a shortcut whose new name is too long is named as before" with scenarios {
   grants = "Grants {"a".repeat(130)}"
   awards = "Awards {"b".repeat(130)}"
   rows: List<Text> = ["{grants}/{awards}/plan.ods,50", "Loans/{awards}/plan.ods,40"]
-  with_files(files_in(rows), rows, () => {
+  with_drive(files_in(rows), rows, () => {
     expected = """
       Surveyed 5 folders and 0 links in drive
       Opening a folder costs 10, and scanning a name costs 1.
@@ -1082,7 +1086,7 @@ fn run_during(command: Str, operation: Int, changes: [Change]) -> CommandResult?
 // The drive has these files in the budget's folder. The backup has copies of them, or hard links.
 fn with_backup(names: [Text], rows: [Text], scene: fn()) {
   are_linked = each(false, true)
-  with_files(names.map(name => "{budget}/{name}"), rows, () => {
+  with_drive(names.map(name => "{budget}/{name}"), rows, () => {
     for name in names {
       write_file("drive/{backup}/{name}", "")
       if are_linked {
@@ -1207,7 +1211,7 @@ fn Workplace.wanted(self) -> List<(Text, Text, u8)> {
 }
 
 fn Workplace.run(self, scene: fn()) {
-  with_files(sheets, @wanted().map(((file, _, frequency)) => "{file},{frequency}"), () => {
+  with_drive(sheets, @wanted().map(((file, _, frequency)) => "{file},{frequency}"), () => {
     for (at, to) in @link_paths() { make_change(:link(at, to)) }
     scene()
   })
@@ -1231,7 +1235,7 @@ test "the report and the script are the same, whichever files are hard links" (
 
 test "a file gets its own route and shortcut, even if it's saved during the survey" with scenarios {
   files: List<Text> = ["Z/a/b/c/d/plan.ods", "Z/a/b/c/d/memo.ods", "pad/x"]
-  with_files(files, ["Z/a/b/c/d/plan.ods,40"], () => {
+  with_drive(files, ["Z/a/b/c/d/plan.ods,40"], () => {
     expected = """
       Surveyed 7 folders and 0 links in drive
       Opening a folder costs 10, and scanning a name costs 1.
@@ -1292,7 +1296,7 @@ test "no save during the survey changes the report, even if a neighbor gets the 
 
 test "a file whose folder was renamed before the survey is missing" with scenarios {
   files: List<Text> = ["Z/a/b/Final/d/plan.ods", "Z/a/rates.ods", "pad/x"]
-  with_files(files, ["Z/a/b/Draft/d/plan.ods,40", "Z/a/rates.ods,10"], () => {
+  with_drive(files, ["Z/a/b/Draft/d/plan.ods,40", "Z/a/rates.ods,10"], () => {
     stdout = """
       Surveyed 7 folders and 0 links in drive
       Opening a folder costs 10, and scanning a name costs 1.
@@ -1326,7 +1330,7 @@ test "a file whose folder was renamed before the survey is missing" with scenari
 
 test "if it's renamed during the survey, the file is shown as it was or left out" with scenarios {
   files: List<Text> = ["Z/a/b/Draft/d/plan.ods", "Z/a/rates.ods", "pad/x"]
-  with_files(files, ["Z/a/b/Draft/d/plan.ods,40", "Z/a/rates.ods,10"], () => {
+  with_drive(files, ["Z/a/b/Draft/d/plan.ods,40", "Z/a/rates.ods,10"], () => {
     still = run_command("drive wanted.csv")
     var operation = 1
     while run_during("drive wanted.csv", operation, [:rename("Z/a/b/Draft", "Z/a/b/Final")])
@@ -1391,7 +1395,7 @@ test "whatever is moved during the survey, no file is shown half in its old plac
 test "shared forms get their shortcuts, and the projects get none" with scenarios {
   rows =
     List.filled_by(9, k => "Finance/Office/Shared/Forms/g{k / 3}/f{k % 3}.ods,{1000 / (k + 1)}")
-  with_files(files_in(rows), rows, () => {
+  with_drive(files_in(rows), rows, () => {
     for p in 0..4 { write_file("drive/Projects/y0/p{p}/notes.txt", "") }
     expected = """
       Surveyed 14 folders and 0 links in drive

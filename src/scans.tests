@@ -14,8 +14,9 @@ fn make_link(at: Str, target: Str) {
   file_details.make_symlink(system.any_path(target), system.any_path(at))
 }
 
-fn scan_for(files: [Str], shows_hidden: Bool = false) -> Scan {
-  scan("d", files.map(file => Row { file, frequency: 1 }), shows_hidden)
+// Scans the drive d, and wants each of the files once.
+fn scan_for(files: [Str], typed: Folders = Folders {}, shows_hidden: Bool = false) -> Scan {
+  scan("d", files.map(file => Row { file, frequency: 1 }), shows_hidden, typed)
 }
 
 // The names to choose on the cheapest route to each wanted file, and its cost.
@@ -462,23 +463,19 @@ test "the top has to be a folder that can be read" {
   expect scan_for([]) fails io.Error { reason: :denied, .. }
 }
 
-fn scan_with(typed: Folders, files: [Str] = []) -> Scan {
-  scan("d", files.map(file => Row { file, frequency: 1 }), false, typed)
-}
-
 test "a start means the real folder, whatever links its name goes through" {
   make_files(["d/.team/a/sheet"])
   make_link("d/.quick", ".team/a")
   make_link("desk", "d/.team")
   starts: List<Text> = [each(".quick", ".quick/../a", "/here/desk/a"), ".team/a"]
-  found = scan_with(Folders { starts }, [".team/a/sheet"])
+  found = scan_for([".team/a/sheet"], Folders { starts })
   expect found.given.starts == [".team/a"] and routes_in(found) == ["sheet 11"]
 }
 
 test "a start outside the drive is refused, even if the survey lists it" {
   make_files(["d/readme", "d2/rates"])
   make_link("d/shared", "../d2")
-  expect scan_with(Folders { starts: ["shared"] }, ["shared/rates"]) fails BadFolder {
+  expect scan_for(["shared/rates"], Folders { starts: ["shared"] }) fails BadFolder {
     message: "--start shared: it's outside the drive",
   }
 }
@@ -487,12 +484,12 @@ test "a start has to be a folder that the survey listed" {
   make_files(["d/locked/open/sheet"])
   file_details.chmod("d/locked", 0o100)
   for typed in ["locked", "locked/open"] {
-    message = scan_with(Folders { starts: [typed] }).root catch BadFolder(e) { e.message }
+    message = scan_for([], Folders { starts: [typed] }).root catch BadFolder(e) { e.message }
     expect message == "--start {typed}: the survey couldn't list it"
   }
 
   make_link("d/.past", "locked/open")
-  expect routes_in(scan_with(Folders { starts: ["locked/open"] }, ["locked/open/sheet"]))
+  expect routes_in(scan_for(["locked/open/sheet"], Folders { starts: ["locked/open"] }))
     == ["sheet 11"]
 }
 
@@ -500,7 +497,7 @@ test "a start in a folder that's mounted twice is at the path that was given" {
   make_files(["d/a/b/sheet", "d/m/sheet"])
   path = each("a/b", "m")
   with FileInfo = BindMount {} {
-    drive = scan_with(Folders { starts: [path] }).drive
+    drive = scan_for([], Folders { starts: [path] }).drive
     expect drive.starts.map(start => copy drive.places[start].path) == ["", path]
   }
 }
@@ -540,7 +537,7 @@ test "a folder obeys the nearest option on its real path, however it's named or 
     nearest?.1 else typed.allowed.is_empty()
   })
 
-  expect hosts_in(scan_with(typed)) == expected.sorted()
+  expect hosts_in(scan_for([], typed)) == expected.sorted()
 }
 
 test "a folder that the survey never met can be ruled out, but not allowed" {
@@ -548,9 +545,9 @@ test "a folder that the survey never met can be ruled out, but not allowed" {
   make_link("d/past", "locked/team/open")
   file_details.chmod("d/locked", 0o100)
   typed = each("locked", "locked/team")
-  expect hosts_in(scan_with(Folders {})) == ["", "locked/team/open"]
-  expect hosts_in(scan_with(Folders { ruled_out: [typed] })) == [""]
-  message = scan_with(Folders { allowed: [typed] }).root catch BadFolder(e) { e.message }
+  expect hosts_in(scan_for([])) == ["", "locked/team/open"]
+  expect hosts_in(scan_for([], Folders { ruled_out: [typed] })) == [""]
+  message = scan_for([], Folders { allowed: [typed] }).root catch BadFolder(e) { e.message }
   expect message == "--in {typed}: the survey couldn't list it"
 }
 
@@ -559,7 +556,7 @@ test "no folder is both allowed and ruled out, even by a link or another mount" 
   make_link("d/quick", "a/b")
   with FileInfo = BindMount {} {
     typed = Folders { allowed: [each("quick", "m")], ruled_out: ["a/b"] }
-    expect scan("d", [], false, typed) fails BadFolder { .. }
+    expect scan_for([], typed) fails BadFolder { .. }
   }
 }
 
@@ -567,7 +564,7 @@ test "a folder that's outside the drive or mounted twice can't be allowed" {
   make_files(["d/a/b/sheet", "d/m/sheet", "d2/rates"])
   make_link("d/shared", "../d2")
   with FileInfo = BindMount {} {
-    expect hosts_in(scan_with(Folders { allowed: [".", "m"] }, ["shared/rates"])) == ["", "a"]
+    expect hosts_in(scan_for(["shared/rates"], Folders { allowed: [".", "m"] })) == ["", "a"]
   }
 }
 
