@@ -9,7 +9,11 @@ test "a way back may be through shortcuts and hidden links" {
   expect sources.leading_to(desk, [shortcut(drive, "c", "a")]).has(id_of(drive, "b"))
 }
 
-test "it agrees with the model" (growths: List<Growth>, pairs: List<(u8, u8)>, pick: u8) {
+test "the places that lead to a folder are the model's" (
+  growths: List<Growth>,
+  pairs: List<(u8, u8)>,
+  pick: u8,
+) {
   drive = grown(growths.first_items(25))
   size = drive.places.size
   shortcuts =

@@ -10,7 +10,7 @@ test "a shortcut that costs more than it gains at its turn says why it's there" 
   ]
 }
 
-test "so does one that only breaks even" {
+test "a shortcut that only breaks even at its turn says why it's there" {
   drive = drive_of(["busy", "a/rare"])
   wants = [want(drive, "busy", 10), want(drive, "a/rare", 1)]
   plan = plans.plan(drive, usual, wants, [shortcut(drive, "", "a/rare")], [])

@@ -13,7 +13,11 @@ test "two shortcuts can make a loop that neither makes alone" {
   expect not is_safe(drive, shortcut(drive, "b", "a"))
 }
 
-test "it agrees with the model" (growths: List<Growth>, folder: u8, target: u8) {
+test "a shortcut is safe just when the model says so" (
+  growths: List<Growth>,
+  folder: u8,
+  target: u8,
+) {
   drive = grown(growths)
   proposed = Shortcut { folder: folder % drive.places.size, target: target % drive.places.size }
   expect is_safe(drive, proposed) == model_is_safe(drive, proposed)

@@ -271,7 +271,7 @@ test "a broken link is followed through the broken links outside the drive" {
   expect found.broken_targets == ["../../desk//x", "home/ann/old/", "/here/d/Shortcut to a"]
 }
 
-test "so is one in a folder outside the drive that's on the way to a wanted file" {
+test "a broken link in a folder outside the drive is followed, if that's on a wanted file's path" {
   make_files(["d/readme", "d2/rates"])
   make_link("d/shared", "../d2")
   make_link("d2/back", "../relay")
@@ -308,7 +308,7 @@ fn Scanner.expect_changed(edit self, file: Str) {
     and lines(@found.left_out) == "{file}: it changed during the survey"
 }
 
-test "a file that was only away while the folders were listed has changed too" {
+test "a file that was only away while the folders were listed is left out as changed" {
   make_files(["d/a/b/sheet"])
   away = system.any_path(each("d/a", "d/a/b", "d/a/b/sheet"))
   var scanner = scanner_for("a/b/sheet")
@@ -318,7 +318,7 @@ test "a file that was only away while the folders were listed has changed too" {
   scanner.expect_changed("a/b/sheet")
 }
 
-test "so has one whose folder moved and left a link or another folder in its place" {
+test "a file is left out as changed if a link or another folder has taken its folder's place" {
   make_files(["d/a/b/sheet"])
   var scanner = scanner_for("a/b/sheet")
   io.rename("d/a", "d/new")
@@ -327,7 +327,7 @@ test "so has one whose folder moved and left a link or another folder in its pla
   scanner.expect_changed("a/b/sheet")
 }
 
-test "so has one that's listed by way of a link that now leads elsewhere" {
+test "a file is left out as changed if it's listed by way of a link that now leads elsewhere" {
   make_files(["d/2027/sheet", "d/2028/sheet"])
   make_link("d/Current", "2027")
   var scanner = scanner_for("Current/sheet")
@@ -337,7 +337,7 @@ test "so has one that's listed by way of a link that now leads elsewhere" {
   scanner.expect_changed("Current/sheet")
 }
 
-test "so has one that can no longer be read" {
+test "a file that can no longer be read is left out as changed" {
   make_files(["d/a/sheet"])
   var scanner = scanner_for("a/sheet")
   file_details.chmod("d/a/sheet", 0o200)
@@ -441,7 +441,7 @@ test "a route that the list spells out is never missed, wherever its links go" (
   expect surveys.survey(found.drive, usual, found.wants).routes[0].cost <= 10 * stops.size + names
 }
 
-test "a hidden link that can't be examined may lead anywhere too" {
+test "a hidden link that can't be examined may lead anywhere" {
   make_files(["d/sheet", "locked/sheet"])
   make_link("d/.blind", "../locked/sheet")
   file_details.chmod("locked", 0)

@@ -185,7 +185,7 @@ test "a folder that no route uses is the best target if its links gather the wan
 
 // Their links have few targets, so the projects often join the routes at the same places. Some lead
 // on to each other, or back to a shortcut's folder.
-test "projects that link to the same places get the best offers too" (
+test "projects that link to the same places get the best offers" (
   needs: List<samples.Small>,
   projects: List<(samples.Small, List<(u8, Bool)>)>,
   is_well_known: Bool,

@@ -133,7 +133,8 @@ test "a file whose folder was renamed before the survey is missing" with scenari
   })
 }
 
-test "if it's renamed during the survey, the file is shown as it was or left out" with scenarios {
+test "a file whose folder is renamed during the survey is shown as it was or left out"
+    with scenarios {
   files: List<Text> = ["Z/a/b/Draft/d/plan.ods", "Z/a/rates.ods", "pad/x"]
   with_drive(files, ["Z/a/b/Draft/d/plan.ods,40", "Z/a/rates.ods,10"], () => {
     still = run_command("drive wanted.csv")

@@ -35,7 +35,7 @@ test "no shortcut leads to what can't be read" with scenarios {
   })
 }
 
-test "a hidden folder that can't be read could hide a loop too" with scenarios {
+test "no shortcut leads on to a hidden folder that can't be read" with scenarios {
   with_usual_drive(() => {
     write_file("drive/Finance/2027/Budget/actuals.ods", "")
     write_file("drive/Finance/2027/Budget/.private/notes", "")

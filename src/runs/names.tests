@@ -54,7 +54,7 @@ test "shortcuts to files of the same name are told apart, and the others keep th
   })
 }
 
-test "so are shortcuts to folders" with scenarios {
+test "shortcuts to folders of the same name are told apart" with scenarios {
   rows: List<Text> = [
     "Finance/Cycles/FY2027/Operating/Departments/Police.xlsx,40",
     "Finance/Cycles/FY2027/Operating/Departments/Fire.xlsx,30",
@@ -132,7 +132,7 @@ test "so are shortcuts to folders" with scenarios {
   })
 }
 
-test "each shortcut takes only as many names as it needs" with scenarios {
+test "a shortcut is called by only as much of its target's path as it needs" with scenarios {
   rows: List<Text> = [
     "Budget/2027/Fire/plan.ods,50", "Budget/2026/Fire/plan.ods,40",
     "Budget/2027/Police/plan.ods,30",
@@ -183,7 +183,8 @@ test "each shortcut takes only as many names as it needs" with scenarios {
   })
 }
 
-test "a path that ends another gives all of its names" with scenarios {
+test "a shortcut is called by its target's whole path if another target's ends with it"
+    with scenarios {
   rows: List<Text> = ["Archive/Budget/Final/plan.ods,50", "Budget/Final/plan.ods,40"]
   with_drive(files_in(rows), rows, () => {
     expected = """
@@ -261,7 +262,7 @@ test "paths are compared without regard to case, and spelled as they are" with s
   })
 }
 
-test "shortcuts in different folders aren't compared" with scenarios {
+test "shortcuts in different folders may have the same name" with scenarios {
   rows: List<Text> = [
     "Fire/Budget/Drafts/Current/plan.ods,50", "Police/Budget/Drafts/Current/plan.ods,40",
   ]
@@ -305,7 +306,7 @@ test "shortcuts in different folders aren't compared" with scenarios {
   })
 }
 
-test "a shortcut whose new name is taken is named as before, and the other isn't" with scenarios {
+test "only the shortcut whose path's name is taken falls back on Shortcut to NAME" with scenarios {
   rows: List<Text> = [
     "Finance/Operating/Departments/Police/Worksheet.xlsx,60",
     "Finance/Operating/Departments/Fire/Worksheet.xlsx,45",
@@ -347,7 +348,7 @@ test "a shortcut whose new name is taken is named as before, and the other isn't
   })
 }
 
-test "a shortcut whose new name is too long is named as before" with scenarios {
+test "a shortcut whose path's name is too long falls back on Shortcut to NAME" with scenarios {
   grants = "Grants {"a".repeat(130)}"
   awards = "Awards {"b".repeat(130)}"
   rows: List<Text> = ["{grants}/{awards}/plan.ods,50", "Loans/{awards}/plan.ods,40"]

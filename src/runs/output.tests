@@ -2,7 +2,7 @@
 import server/scenarios { CommandResult, run_command, start_command, write_file }
 import ../main { list_of, usual_rows, with_usual_drive }
 
-test "the whole report" with scenarios {
+test "the report gives the shortcuts, each route and the totals" with scenarios {
   with_usual_drive(() => {
     expected = """
       Surveyed 5 folders and 0 links in drive
@@ -48,7 +48,7 @@ test "the report names the drive as it was typed, and the script by its real pat
   })
 }
 
-test "the script makes the same shortcuts" with scenarios {
+test "the script checks and makes the report's shortcuts" with scenarios {
   with_usual_drive(() => {
     expected = """
       #!/bin/sh
