@@ -135,3 +135,38 @@ test "shared forms get their shortcuts, and the projects get none" with scenario
       == CommandResult { stdout: expected.replace(" 0 links", " 4 links") }
   })
 }
+
+test "clutter keeps a rare file's shortcut out of the top folder" with scenarios {
+  rows: List<Text> = ["calendar.ods,200", "Archive/2019/Audit/Final/letter.odt,2"]
+  with_drive(files_in(rows), rows, () => {
+    expected = """
+      Surveyed 5 folders and 0 links in drive
+      Opening a folder costs 10, and scanning a name costs 1.
+
+      Proposed shortcuts
+        1. Shortcut to letter.odt
+           in     Archive
+           to     Archive/2019/Audit/Final/letter.odt
+           saves  64 (64 gained, less 0 for clutter)
+
+      Routes, with links in [brackets]
+        calendar.ods, needed 200 times
+          before  calendar.ods
+                  1 folder, 2 names: 12 x 200 = 2,400
+          after   calendar.ods
+                  1 folder, 2 names: 12 x 200 = 2,400
+        Archive/2019/Audit/Final/letter.odt, needed 2 times
+          before  Archive > 2019 > Audit > Final > letter.odt
+                  5 folders, 6 names: 56 x 2 = 112
+          after   Archive > [Shortcut to letter.odt]
+                  2 folders, 4 names: 24 x 2 = 48
+
+      Total effort
+        before  2,512
+        after   2,448
+        saved      64 (2%)
+
+      """
+    expect run_command("drive wanted.csv") == CommandResult { stdout: expected }
+  })
+}

@@ -399,3 +399,34 @@ test "a shortcut's name starts with a dot only if people see such names" with sc
     expect run_command("{command} --hidden").stdout.contains("after   [.team - a - b - plan.ods]\n")
   })
 }
+
+test "a shortcut gets a number if its name is taken in another case" with scenarios {
+  files: List<Text> = ["Budget/2027/Fire/plan.ods", "SHORTCUT TO PLAN.ODS"]
+  rows: List<Text> = ["Budget/2027/Fire/plan.ods,30"]
+  with_drive(files, rows, () => {
+    expected = """
+      Surveyed 4 folders and 0 links in drive
+      Opening a folder costs 10, and scanning a name costs 1.
+
+      Proposed shortcuts
+        1. Shortcut 2 to plan.ods
+           in     the top folder
+           to     Budget/2027/Fire/plan.ods
+           saves  960 (960 gained, less 0 for clutter)
+
+      Routes, with links in [brackets]
+        Budget/2027/Fire/plan.ods, needed 30 times
+          before  Budget > 2027 > Fire > plan.ods
+                  4 folders, 5 names: 45 x 30 = 1,350
+          after   [Shortcut 2 to plan.ods]
+                  1 folder, 3 names: 13 x 30 = 390
+
+      Total effort
+        before  1,350
+        after     390
+        saved     960 (71%)
+
+      """
+    expect run_command("drive wanted.csv") == CommandResult { stdout: expected }
+  })
+}
