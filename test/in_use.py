@@ -2,9 +2,11 @@
 """Surveys a real drive while several of the staff save its files as fast as they can."""
 import multiprocessing
 import os
-import subprocess
+
+from program import survey
 
 FILES = [f"Z/a/b/c/d/{name}.ods" for name in ["plan", "memo", "fees"]]
+WANTED = [(FILES[0], 40), ("Z/quick.ods", 9)] * 200
 
 
 def save(file, draft):
@@ -21,17 +23,11 @@ def keep_saving(number, is_done):
             save(file, f"draft {number}")
 
 
-def survey():
-    rows = "file,frequency\n" + f"{FILES[0]},40\nZ/quick.ods,9\n" * 200
-    command = [os.environ["PROGRAM"], "drive", "-"]
-    return subprocess.check_output(command, input=rows, text=True, timeout=60)
-
-
 os.makedirs("drive/Z/a/b/c/d")
 for file in FILES:
     save(file, "draft")
 os.symlink("a/b/c/d/fees.ods", "drive/Z/quick.ods")
-still = survey()
+still = survey("drive", WANTED, timeout=60)
 
 processes = multiprocessing.get_context("fork")
 is_done = processes.Event()
@@ -39,6 +35,6 @@ for number in range(2):
     processes.Process(target=keep_saving, args=(number, is_done)).start()
 try:
     for _ in range(100):
-        assert survey() == still
+        assert survey("drive", WANTED, timeout=60) == still
 finally:
     is_done.set()

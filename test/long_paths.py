@@ -4,6 +4,8 @@ import os
 import random
 import subprocess
 
+from program import survey
+
 # Linux allows 4,095 bytes, but Stet refuses the last two, and the report says so.
 MAX_PATH = 4_093
 MAX_HOST = MAX_PATH - 1 - 255  # The longest name still fits in a folder with this path.
@@ -28,10 +30,8 @@ def check(top, host_size, host_name_size, target_size, file_name_size):
     os.symlink(host, f"{top}/in")
     os.symlink(start, f"{host}/l")
 
-    rows = f"file,frequency\nbusy,1000\n{start}{ending},1\n"
-    command = [os.environ["PROGRAM"], top, "-", "--script"]
-    script = subprocess.check_output(command, input=rows.encode())
-    subprocess.run(["sh"], input=script, check=True)
+    script = survey(top, [("busy", 1000), (start + ending, 1)], "--script", timeout=120)
+    subprocess.run(["sh"], input=script, text=True, check=True)
     made = [name for name in os.listdir(host) if name != "l"]
     assert all(os.path.samefile(f"{host}/{name}", start + ending) for name in made)
     return bool(made)
@@ -57,5 +57,5 @@ for folder, link in ("far/a", "far/b"), ("far/b", "far/c"):
 open("far/c/sheet", "w").close()
 os.mkdir("near")
 os.symlink("../far/c/sheet", "near/link")
-report = subprocess.check_output([os.environ["PROGRAM"], "near", "-"], input=b"file,frequency\n")
-assert b"Not surveyed" not in report, report
+report = survey("near", [], timeout=120)
+assert "Not surveyed" not in report, report
