@@ -2,6 +2,7 @@
 """Surveys random real drives, makes the proposed shortcuts, and checks the report against the disk."""
 import collections
 import csv
+import dataclasses
 import multiprocessing
 import os
 import pathlib
@@ -10,10 +11,32 @@ import re
 import subprocess
 from os.path import realpath
 
-PROGRAM = os.environ["PROGRAM"]
+from program import PROGRAM
+
 # The last one isn't UTF-8.
 NAMES = ["plan", "-n", "it's", "a b", "$(touch hacked)", "two\nlines", 'a,"b"', "é", "caf\udce9"]
 DEFAULT_PRICES = (10, 1)
+
+
+@dataclasses.dataclass
+class Kind:
+    """A kind of drive, and how many of them are surveyed."""
+
+    count: int
+    has_moved_folders: bool = False  # One or two are outside the drive, and left links behind.
+    has_namesakes: bool = False  # Its names repeat.
+    has_folder_options: bool = False  # It's surveyed with --start, --in and --not-in.
+
+
+KINDS = [
+    Kind(200),
+    Kind(60, has_moved_folders=True),
+    Kind(100, has_folder_options=True),
+    Kind(40, has_moved_folders=True, has_folder_options=True),
+    Kind(80, has_namesakes=True),
+    Kind(20, has_namesakes=True, has_folder_options=True),
+]
+KIND_BY_SEED = [kind for kind in KINDS for _ in range(kind.count)]
 
 # How often the drives had each thing that's worth testing.
 met = collections.Counter()
@@ -327,76 +350,131 @@ def check_folders(report, made, top, groups):
         met["shortcuts sideways"] += folder in allowed and not is_inside(realpath(link), folder)
 
 
-def check(seed):
-    top, rng = f"drive {seed}", random.Random(seed)
-    if seed < 400:
-        listed = make_drive(top, rng, moves=0 if seed < 200 or 260 <= seed < 360 else 1 + seed % 2)
-    else:
-        listed = make_namesakes(top, rng)
+class Case:
+    """A random drive on the disk, its list of wanted files, and the options for its survey."""
+
+    def __init__(self, seed):
+        kind = KIND_BY_SEED[seed]
+        self.top, self.rng = top, rng = f"drive {seed}", random.Random(seed)
+        if kind.has_namesakes:
+            self.listed, self.limit = make_namesakes(top, rng), 6
+        else:
+            self.listed = make_drive(top, rng, moves=1 + seed % 2 if kind.has_moved_folders else 0)
+            self.limit = rng.choice([1, 2, 4, 4, 8])
+        write_list(top, self.listed)
+
+        # Of each kind, two drives in three get their own prices, and one in four gets --hidden.
+        self.prices = pick_prices(rng) if seed % 3 != 0 else None
+        self.sees_hidden = seed % 4 == 0
+        self.groups = pick_folders(top, rng) if kind.has_folder_options else ([], [], [])
+
+    def command(self):
+        """The folder options are spelled and ordered anew each time."""
+        command = [PROGRAM, self.top, f"{self.top}.csv", "--limit", str(self.limit)]
+        if self.prices:
+            command += ["--folder-cost", str(self.prices[0]), "--name-cost", str(self.prices[1])]
+        if self.sees_hidden:
+            command.append("--hidden")
+        return command + folder_options(self.top, self.rng, self.groups)
+
+    def browser(self):
+        """Outside the drive, it opens only the folders on a listed file's path, as the survey does."""
+        paths = [spelling for path, _ in self.listed for spelling in [path, realpath(path)]]
+        on_the_way = set().union(*map(folders_above, paths))
+
+        def may_open(folder):
+            return is_inside(folder, self.top) or folder in on_the_way
+
+        return Browser(self.prices or DEFAULT_PRICES, self.sees_hidden, may_open, self.groups[0])
+
+
+def write_list(top, listed):
     with open(f"{top}.csv", "w", encoding="utf-8", errors="surrogateescape", newline="") as file:
         rows = [(os.path.relpath(path, top), frequency) for path, frequency in listed]
         csv.writer(file).writerows([("file", "frequency")] + rows)
 
-    limit, prices = rng.choice([1, 2, 4, 4, 8]) if seed < 400 else 6, DEFAULT_PRICES
-    command = [PROGRAM, top, f"{top}.csv", "--limit", str(limit)]
-    if seed % 3 != 0:
-        prices = rng.choice([0, 1, 3, 25, 65_535]), rng.choice([0, 1, 2, 7, 65_535])
-        command += ["--folder-cost", str(prices[0]), "--name-cost", str(prices[1])]
-    groups = pick_folders(top, rng) if 260 <= seed < 400 or seed >= 480 else ([], [], [])
-    on_the_way = set().union(*(folders_above(path) | folders_above(realpath(path)) for path, _ in listed))
-    browser = Browser(prices, seed % 4 == 0, lambda at: is_inside(at, top) or at in on_the_way, groups[0])
-    if browser.sees_hidden:
-        command.append("--hidden")
 
-    reachable = browser.costs_from(top)
-    wanted = [(path, frequency) for path, frequency in listed if realpath(path) in reachable]
-    left_out = [path for path, _ in listed if realpath(path) not in reachable]
+def pick_prices(rng):
+    return rng.choice([0, 1, 3, 25, 65_535]), rng.choice([0, 1, 2, 7, 65_535])
+
+
+def report_and_script(case, exit_code):
+    """Runs the survey for each. Neither run may change the drive."""
 
     def output(*more):
-        done = subprocess.run(command + folder_options(top, rng, groups) + list(more), capture_output=True)
-        assert done.returncode == (1 if left_out else 0), done.stderr
+        done = subprocess.run(case.command() + list(more), capture_output=True)
+        assert done.returncode == exit_code, done.stderr
         return done.stdout
 
-    untouched = contents(top)
+    untouched = contents(case.top)
     report, script = output().decode(), output("--script")
-    assert contents(top) == untouched
+    assert contents(case.top) == untouched
+    return report, script
 
-    def reported(ending):
-        return re.findall(rf"^  (.*){ending}$", report, re.MULTILINE)
 
-    met_places = Browser(prices, True, browser.may_open).costs_from(top)
-    listed_outside = [at for at in on_the_way if not is_inside(at, top) and at in met_places]
-    paths = [os.path.abspath(path) for path in untouched]
-    paths += [f"{folder}/{name}" for folder in listed_outside for name in os.listdir(folder)]
-    broken = [spelled(path, top) for path in paths if not os.path.exists(path)]
-    assert sorted(reported(" -> .*, which is missing")) == sorted(broken)
-    targets = [os.readlink(path) for path in paths if not os.path.exists(path)]
-    mentioned = {name.casefold() for target in targets for name in target.split("/")}
-    no_route = [printed(os.path.relpath(path, top)) for path in left_out]
-    assert reported(": no route leads to it from the top") == no_route
+def reported(report, ending):
+    return re.findall(rf"^  (.*){ending}$", report, re.MULTILINE)
+
+
+def broken_links(browser, top):
+    """Returns those on the drive, and in the folders outside that the survey lists."""
+    met_places = Browser(DEFAULT_PRICES, True, browser.may_open).costs_from(top)
+    outside = [at for at in met_places if not is_inside(at, top) and browser.may_open(at)]
+    paths = [os.path.abspath(path) for path in contents(top)]
+    paths += [f"{folder}/{name}" for folder in outside for name in os.listdir(folder)]
+    return {path for path in paths if not os.path.exists(path)}
+
+
+def check_broken_links(report, broken, top):
+    expected = [spelled(path, top) for path in broken]
+    assert sorted(reported(report, " -> .*, which is missing")) == sorted(expected)
     met["broken links"] += len(broken)
+
+
+def names_mentioned_by(links):
+    return {name.casefold() for link in links for name in os.readlink(link).split("/")}
+
+
+def check_left_out(report, left_out, top):
+    expected = [printed(os.path.relpath(path, top)) for path in left_out]
+    assert reported(report, ": no route leads to it from the top") == expected
     met["files left out"] += len(left_out)
 
+
+def check_saved(report, saved):
+    assert number(re.search(r"^  saved +(\S+)", report, re.MULTILINE)[1]) == saved
+
+
+def check(case):
+    top, browser = case.top, case.browser()
+    reachable = browser.costs_from(top)
+    wanted = [(path, frequency) for path, frequency in case.listed if realpath(path) in reachable]
+    left_out = [path for path, _ in case.listed if realpath(path) not in reachable]
+    broken = broken_links(browser, top)
+
+    report, script = report_and_script(case, exit_code=1 if left_out else 0)
+    check_broken_links(report, broken, top)
+    check_left_out(report, left_out, top)
     check_routes(report, "before", browser, top, wanted)
     before = sum(browser.efforts(top, wanted))
+
     made = make_shortcuts(report, script, browser, top, wanted)
+    assert len(made) <= case.limit
+    assert broken_links(browser, top) == broken
     check_routes(report, "after", browser, top, wanted)
-    saved = number(re.search(r"^  saved +(\S+)", report, re.MULTILINE)[1])
-    assert saved == before - sum(browser.efforts(top, wanted))
-    assert len(made) <= limit
-    check_folders(report, made, top, groups)
-    check_names(made, top, mentioned, browser.sees_hidden)
-    assert sum(not os.path.exists(path) for path in paths) == len(broken)
+    check_saved(report, before - sum(browser.efforts(top, wanted)))
+    check_folders(report, made, top, case.groups)
+    check_names(made, top, names_mentioned_by(broken), case.sees_hidden)
     for link in made:
         check_shortcut(link, browser, top, wanted)
     if made:
-        check_stale_script(script, made, top, rng)
+        check_stale_script(script, made, top, case.rng)
 
 
 def met_by(seed):
     met.clear()
     try:
-        check(seed)
+        check(Case(seed))
     except Exception:
         print(f"seed {seed} failed", flush=True)
         raise
@@ -404,6 +482,6 @@ def met_by(seed):
 
 
 with multiprocessing.get_context("fork").Pool(4) as pool:
-    for counts in pool.imap(met_by, range(500)):
+    for counts in pool.imap(met_by, range(len(KIND_BY_SEED))):
         met.update(counts)
 assert met["shortcuts"] > 400 and min(met.values()) >= 20, met
