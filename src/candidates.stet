@@ -22,7 +22,7 @@ pub fn leads_to_any(drive: Drive, goals: [PlaceId]) -> List<Bool> {
 }
 
 // Those with the same target are next to each other.
-pub fn allowed(drive: Drive, sources: Sources, prices: Prices, wants: [Want]) -> List<Shortcut> {
+pub fn find(drive: Drive, sources: Sources, prices: Prices, wants: [Want]) -> List<Shortcut> {
   proved require sources.are_of(drive)
   claim every shortcut in result {
     shortcut.target < drive.places.size and safety.does_no_harm(drive, shortcut)

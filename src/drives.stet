@@ -36,7 +36,7 @@ pub data Place {
 pub data Drive {
   places: List<Place>,
   starts: List<PlaceId> = [top],   // the folders that people can open directly
-  well_known: List<PlaceId> = [],  // the folders where they know to look for shortcuts
+  well_known: List<PlaceId> = [],  // those that --in names, where they know to look for shortcuts
 }
 
 // The ways that people can see.

@@ -1,8 +1,13 @@
 // Finds the folders that the options name, and applies them to the scanned drive.
 part of scans
 
-// What was given to --start, --in and --not-in.
-pub data Folders { starts: List<Text> = [], allowed: List<Text> = [], ruled_out: List<Text> = [] }
+// What was given to --start, --in and --not-in. Staff know to look for shortcuts in an --in folder,
+// which is why it's called well known.
+pub data Folders {
+  starts: List<Text> = [],
+  well_known: List<Text> = [],
+  ruled_out: List<Text> = [],
+}
 
 pub data BadFolder { message: Text }
 
@@ -57,17 +62,17 @@ fn Scanner.listed_place(self, folder: Given) -> PlaceId {
   fail refusal(folder.option, folder.typed, "the survey couldn't list it")
 }
 
-fn Zones.new(allowed: [Given], ruled_out: [Given]) -> Zones {
-  var named = Map.of(allowed, folder => (folder.identity, true))
+fn Zones.new(well_known: [Given], ruled_out: [Given]) -> Zones {
+  var named = Map.of(well_known, folder => (folder.identity, true))
   for folder in ruled_out {
-    if allowed.first_where(each => each.identity == folder.identity) is some(same) {
+    if well_known.first_where(each => each.identity == folder.identity) is some(same) {
       fail refusal(folder.option, folder.typed, "it's also given as {same.option} {same.typed}")
     }
 
     named[folder.identity] = false
   }
 
-  Zones { named, elsewhere: allowed.is_empty() }
+  Zones { named, elsewhere: well_known.is_empty() }
 }
 
 fn Scanner.keep_shortcuts_to(edit self, take zones: Zones) {

@@ -16,23 +16,23 @@ import ./wanted
 data Options {
   drive: cli.File,
   wanted: cli.FileOrDash,
-  limit: Size = 5,        // the most shortcuts to propose
-  folder_cost: u16 = 10,  // the effort of opening a folder
-  name_cost: u16 = 1,     // the effort of scanning a name
-  start: List<Text>,      // a folder that staff can open directly
-  allowed: List<Text>,    // put shortcuts only in such folders, and below them
-  not_in: List<Text>,     // put no shortcut in this folder, or below it
-  hidden: Bool,           // people see the names that start with a dot
-  script: Bool,           // print a shell script that makes the shortcuts, in place of the report
+  limit: Size = 5,         // the most shortcuts to propose
+  folder_cost: u16 = 10,   // the effort of opening a folder
+  name_cost: u16 = 1,      // the effort of scanning a name
+  starts: List<Text>,      // a folder that staff can open directly
+  well_known: List<Text>,  // put shortcuts only in such folders, and below them
+  ruled_out: List<Text>,   // put no shortcut in this folder, or below it
+  hidden: Bool,            // people see the names that start with a dot
+  script: Bool,            // print a shell script that makes the shortcuts, in place of the report
 }
 
 Options is cli.Cli {
   drive as "DRIVE",
   wanted as "WANTED",
   limit as "-n --limit",
-  start as "--start FOLDER",
-  allowed as "--in FOLDER",
-  not_in as "--not-in FOLDER"
+  starts as "--start FOLDER",
+  well_known as "--in FOLDER",
+  ruled_out as "--not-in FOLDER"
 }
 
 data Failure { exit_code: u8, message: Text }
@@ -54,9 +54,9 @@ fn read_wanted(file: cli.FileOrDash) -> List<wanted.Row> {
 fn run(options: Options) -> u8 {
   rows = read_wanted(options.wanted)
   folders = scans.Folders {
-    starts: options.start,
-    allowed: options.allowed,
-    ruled_out: options.not_in,
+    starts: options.starts,
+    well_known: options.well_known,
+    ruled_out: options.ruled_out,
   }
 
   scan = scans.scan(options.drive.path(), rows, options.hidden, folders) catch e {

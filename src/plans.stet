@@ -2,7 +2,7 @@
 // the search's own figures are used.
 import unicode
 import ./drives { Drive, Shortcut }
-import ./links
+import ./naming
 import ./routes { Prices }
 import ./safety
 import ./surveys { Survey, Want, effort, survey }
@@ -71,7 +71,7 @@ pub fn plan(
   claim result.after == survey(result.drive, prices, wants)
 
   before = survey(drive, prices, wants)
-  path_names = links.path_names(drive, shortcuts)
+  path_names = naming.path_names(drive, shortcuts)
   var changed = drive, after = before, proposals = List<Proposal>()
   spec var stages: List<Drive> = [drive]
   for done, shortcut in shortcuts {
@@ -96,7 +96,7 @@ pub fn plan(
       )
     }
 
-    name = links.name_for(changed, shortcut, path_names[done], broken_targets, shows_hidden)
+    name = naming.name_for(changed, shortcut, path_names[done], broken_targets, shows_hidden)
     changed.add_shortcut(shortcut, name)
     next = survey(changed, prices, wants)
     saving = after.total - next.total
@@ -131,7 +131,7 @@ spec fn has_shortcut(drive: Drive, shortcut: Shortcut) -> Bool {
 spec fn have_free_names(drive: Drive, proposals: [Proposal]) -> Bool {
   every i, proposal in proposals {
     drive.places.get(proposal.shortcut.folder) is some(folder)
-      and links.is_new_to(folder.names, proposal.name)
+      and naming.is_new_to(folder.names, proposal.name)
       and every j in 0..i {
         proposals[j].shortcut.folder != proposal.shortcut.folder
           or unicode.name_key(proposals[j].name) != unicode.name_key(proposal.name)

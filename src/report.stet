@@ -30,7 +30,7 @@ fn summary(drive_name: Str, scan: Scan, prices: Prices) -> List<Text> {
   ]
 
   for path in scan.given.starts { lines.push("Routes may also start in {folder_name(path)}") }
-  for path in scan.given.allowed { lines.push("Shortcuts may go in {folder_name(path)}") }
+  for path in scan.given.well_known { lines.push("Shortcuts may go in {folder_name(path)}") }
   for path in scan.given.ruled_out { lines.push("No shortcut goes in {folder_name(path)}") }
   lines
 }

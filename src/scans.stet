@@ -9,7 +9,7 @@ import system { FsError }
 import unicode
 import unix { FileInfo, Metadata }
 import ./drives { Drive, Place, PlaceId, Way, top }
-import ./links
+import ./naming
 import ./surveys { Want }
 import ./wanted { Row }
 
@@ -57,12 +57,12 @@ pub fn scan(folder: Path, rows: [Row], shows_hidden: Bool, typed: Folders = Fold
   var scanner = Scanner { found: Scan { root, drive: Drive { places: [] } }, shows_hidden }
   _ = scanner.folder_at(existing(folder), "", "")
   starts = scanner.find_folders("--start", typed.starts)
-  allowed = scanner.find_folders("--in", typed.allowed)
+  well_known = scanner.find_folders("--in", typed.well_known)
   ruled_out = scanner.find_folders("--not-in", typed.ruled_out)
-  zones = Zones(allowed, ruled_out)
+  zones = Zones(well_known, ruled_out)
   scanner.found.given = Folders {
     starts: paths_in(starts),
-    allowed: paths_in(allowed),
+    well_known: paths_in(well_known),
     ruled_out: paths_in(ruled_out),
   }
 
@@ -73,7 +73,7 @@ pub fn scan(folder: Path, rows: [Row], shows_hidden: Bool, typed: Folders = Fold
     scanner.found.drive.starts.push_unique(scanner.listed_place(start))
   }
 
-  scanner.found.drive.well_known = allowed.map(each => scanner.listed_place(each))
+  scanner.found.drive.well_known = well_known.map(each => scanner.listed_place(each))
   scanner.keep_shortcuts_to(zones)
   scanner.leave_out_unpriceable()
   scanner.found
@@ -201,7 +201,7 @@ fn Scanner.folder_at(edit self, metadata: Metadata, real_path: Str, met_at: Str)
 
   // A shortcut in a folder that's mounted twice would show at both paths, and be right for one.
   for twin in twins { @found.drive.places[twin].takes_shortcuts = false }
-  takes_shortcuts = twins.is_empty() and not is_outside and links.has_room(@absolute(real_path))
+  takes_shortcuts = twins.is_empty() and not is_outside and naming.has_room(@absolute(real_path))
   id = @add_place(Place { kind: :folder, path: real_path, takes_shortcuts })
   @folders[identity(metadata)] = twins + [id]
   @identities[id] = identity(metadata)

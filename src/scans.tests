@@ -161,7 +161,7 @@ test "a shortcut isn't put where it would be broken by its folder's other path" 
     rows = [Row { file: "busy", frequency: 100 }, Row { file: "a/b/p/q/sheet", frequency: 1 }]
     found = scan("d", rows, false)
     for shortcut in chosen_in(found, 5) {
-      target = links.target_for(found.root, found.drive, shortcut)
+      target = naming.target_for(found.root, found.drive, shortcut)
       for folder in paths_of("d/{found.drive.places[shortcut.folder].path}") {
         expect io.exists(system.any_path("{folder}/{target}"))
       }
@@ -528,13 +528,13 @@ test "a folder obeys the nearest option on its real path, however it's named or 
   for number, (choice, is_by_link) in choices.first_items(paths.size) {
     is_allowed = choice else continue
     spelling = if is_by_link { "../alias {number}" } else { "./{paths[number]}" }
-    if is_allowed { typed.allowed.push(spelling) } else { typed.ruled_out.push(spelling) }
+    if is_allowed { typed.well_known.push(spelling) } else { typed.ruled_out.push(spelling) }
     rules.push((paths[number], is_allowed))
   }
 
   expected = paths.filter(path => {
     nearest = rules.last_where(rule => rule.0 == "" or "{path}/".starts_with("{rule.0}/"))
-    nearest?.1 else typed.allowed.is_empty()
+    nearest?.1 else typed.well_known.is_empty()
   })
 
   expect hosts_in(scan_for([], typed)) == expected.sorted()
@@ -547,7 +547,7 @@ test "a folder that the survey never met can be ruled out, but not allowed" {
   typed = each("locked", "locked/team")
   expect hosts_in(scan_for([])) == ["", "locked/team/open"]
   expect hosts_in(scan_for([], Folders { ruled_out: [typed] })) == [""]
-  message = scan_for([], Folders { allowed: [typed] }).root catch BadFolder(e) { e.message }
+  message = scan_for([], Folders { well_known: [typed] }).root catch BadFolder(e) { e.message }
   expect message == "--in {typed}: the survey couldn't list it"
 }
 
@@ -555,7 +555,7 @@ test "no folder is both allowed and ruled out, even by a link or another mount" 
   make_files(["d/a/b/sheet", "d/m/sheet"])
   make_link("d/quick", "a/b")
   with FileInfo = BindMount {} {
-    typed = Folders { allowed: [each("quick", "m")], ruled_out: ["a/b"] }
+    typed = Folders { well_known: [each("quick", "m")], ruled_out: ["a/b"] }
     expect scan_for([], typed) fails BadFolder { .. }
   }
 }
@@ -564,7 +564,7 @@ test "a folder that's outside the drive or mounted twice can't be allowed" {
   make_files(["d/a/b/sheet", "d/m/sheet", "d2/rates"])
   make_link("d/shared", "../d2")
   with FileInfo = BindMount {} {
-    expect hosts_in(scan_for(["shared/rates"], Folders { allowed: [".", "m"] })) == ["", "a"]
+    expect hosts_in(scan_for(["shared/rates"], Folders { well_known: [".", "m"] })) == ["", "a"]
   }
 }
 

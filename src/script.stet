@@ -2,7 +2,7 @@
 import shlex
 import system
 import ./drives { top }
-import ./links
+import ./naming
 import ./plans { Plan }
 
 // A folder that's moved and left a link behind is gone too. A shortcut would land in its new place,
@@ -25,7 +25,7 @@ pub fn bytes(root: Str, plan: Plan) -> List<u8> {
   var script =
     "#!/bin/sh\nset -e\ncd {shlex.quote(root)} || exit 1\n\n{helpers}\n\n{checks(plan)}\n"
   for proposal in plan.proposals {
-    target = links.target_for(root, plan.drive, proposal.shortcut)
+    target = naming.target_for(root, plan.drive, proposal.shortcut)
     link = drives.join(plan.drive.places[proposal.shortcut.folder].path, proposal.name)
 
     // Without -T, a second run would put a link inside the folder that the first run's leads to.

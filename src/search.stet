@@ -16,11 +16,11 @@ type Search {
   prices: Prices,
   frequencies: Map<PlaceId, Int>,
   is_on_route: List<Bool>,  // whether each place is on today's route to a wanted file
-  allowed: List<Shortcut>,
-  can_loop: Bool,    // whether allowed shortcuts may make a loop together
+  candidates: List<Shortcut>,
+  can_loop: Bool,    // whether candidates may make a loop together
   sources: Sources,  // of the whole drive, since a loop may go anywhere
 }
-  claim every shortcut in @allowed { shortcut.target < @sources.by_place.size }
+  claim every shortcut in @candidates { shortcut.target < @sources.by_place.size }
 
 type Offer { shortcut: Shortcut, saving: i128 }
 
@@ -64,12 +64,12 @@ pub fn choose(drive: Drive, prices: Prices, wants: [Want], limit: Size) -> List<
 }
 
 spec fn Search.allows(self, shortcuts: [Shortcut]) -> Bool {
-  (every shortcut in shortcuts { @allowed.has(shortcut) })
+  (every shortcut in shortcuts { @candidates.has(shortcut) })
     and if @can_loop { loops.make_no_loop(@sources, shortcuts) }
 }
 
 spec fn Search.allows_all_of(self, host: Host) -> Bool {
-  every target in host.targets { @allowed.has(Shortcut { folder: host.folder, target }) }
+  every target in host.targets { @candidates.has(Shortcut { folder: host.folder, target }) }
 }
 
 // Returns a better list, if there's one that drops the shortcut at `position` or replaces it.
@@ -106,9 +106,9 @@ fn Search.in_saving_order(self, take waiting: List<Shortcut>) -> List<Shortcut> 
 
 fn Search.new(drive: Drive, prices: Prices, wants: [Want]) -> Search {
   claim result.sources.are_of(drive)
-  claim every shortcut in result.allowed { safety.does_no_harm(drive, shortcut) }
-  claim result.can_loop or safety.are_safe_together(drive, result.allowed)
-  claim drives.are_well_placed(drive, result.allowed)
+  claim every shortcut in result.candidates { safety.does_no_harm(drive, shortcut) }
+  claim result.can_loop or safety.are_safe_together(drive, result.candidates)
+  claim drives.are_well_placed(drive, result.candidates)
 
   is_useful = candidates.leads_to_any(drive, wants.map(want => want.place) + drive.well_known)
   places = drive.places.map(place => Place {
@@ -121,13 +121,13 @@ fn Search.new(drive: Drive, prices: Prices, wants: [Want]) -> Search {
   var frequencies = Map<PlaceId, Int>()
   for want in wants { frequencies.get_or_insert(want.place, 0) += want.frequency }
   sources = Sources(drive)
-  allowed = candidates.allowed(drive, sources, prices, wants)
+  found = candidates.find(drive, sources, prices, wants)
   Search {
     drive: Drive { places, starts: drive.starts },
     prices,
     frequencies,
     is_on_route: on_routes(drive, prices, wants),
-    allowed,
+    candidates: found,
     can_loop: not drive.well_known.is_empty(),
     sources,
   }
@@ -140,7 +140,7 @@ fn Search.new(drive: Drive, prices: Prices, wants: [Want]) -> Search {
 // the folder. But that's the same for all of a folder's shortcuts, and it can only lower a saving.
 // So folders are tried in order of what they could save with no clutter, until none could win.
 fn Search.best_after(self, chosen: [Shortcut]) -> Offer? {
-  claim if result is some(offer) { @allowed.has(offer.shortcut) }
+  claim if result is some(offer) { @candidates.has(offer.shortcut) }
   claim if @allows(chosen) and result is some(offer) { @allows(chosen + [offer.shortcut]) }
 
   var drive = @drive_with(chosen)
@@ -149,7 +149,7 @@ fn Search.best_after(self, chosen: [Shortcut]) -> Offer? {
 
   var prospects = Prospects(self, drive, now)
   var bounds = Map<(PlaceId, Group), i128>(), hosts = Map<PlaceId, Host>()
-  for Shortcut { folder, target } in @allowed {
+  for Shortcut { folder, target } in @candidates {
     invariant every id, host in hosts { host.folder == id and @allows_all_of(host) }
 
     arrival = @cost_through(drive, now, folder)

@@ -86,7 +86,7 @@ test "a path's name may have 255 bytes, as the disk counts them" {
   expect name_for(drive, proposed, "n{start} - plan", [], false) == "Shortcut to plan"
 }
 
-test "a target is relative to the link's folder" {
+test "a target is relative to the shortcut's folder" {
   var drive = drive_of(["a/b/c/plan.ods", "a/bb/x/other"])
   expect target_for("/d", drive, shortcut(drive, "", "a/b/c")) == "a/b/c"
   expect target_for("/d", drive, shortcut(drive, "a", "a/b/c/plan.ods")) == "b/c/plan.ods"

@@ -1,4 +1,4 @@
-// What a shortcut is called, and what its symbolic link holds.
+// What a new shortcut is called, and how it spells its target.
 import system
 import unicode
 import ./drives { Drive, Shortcut }
@@ -83,8 +83,8 @@ pub fn name_for(
   }
 }
 
-// Returns the link's target. Inside the drive it's relative if that fits, so that it works wherever
-// the drive is mounted. Both paths are real ones, so each `..` leads where it seems to.
+// Returns the shortcut's target. Inside the drive it's relative if that fits, so that it works
+// wherever the drive is mounted. Both paths are real ones, so each `..` leads where it seems to.
 pub fn target_for(root: Str, drive: Drive, shortcut: Shortcut) -> Text {
   target = drive.places[shortcut.target].path
   if drives.is_outside(target) { return target }
