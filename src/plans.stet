@@ -29,7 +29,7 @@ pub fn plan(
   wants: [Want],
   shortcuts: [Shortcut],
   broken_targets: [Text],
-  shows_hidden: Bool = false,
+  shows_hidden: Bool,
 ) -> Plan {
   proved require safety.are_safe_together(drive, shortcuts)
   claim result.proposals.map(proposal => proposal.shortcut) == shortcuts

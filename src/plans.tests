@@ -5,7 +5,7 @@ test "a second shortcut on the same route only claims what's left" {
   drive = drive_of(["a/b/c/sheet", "near"])
   wants = [want(drive, "a/b/c/sheet", 10), want(drive, "near", 3)]
   shortcuts = [shortcut(drive, "", "a/b/c"), shortcut(drive, "", "a/b/c/sheet")]
-  made = plan(drive, usual, wants, shortcuts, [])
+  made = plan(drive, usual, wants, shortcuts, [], shows_hidden: false)
   expect made.before.total == 45 * 10 + 12 * 3 and made.after.total == 14 * 10 + 14 * 3
   expect made.proposals.map(each => (each.saving, each.clutter)) == [(210 - 3, 3), (100 - 3, 3)]
 }
@@ -13,7 +13,7 @@ test "a second shortcut on the same route only claims what's left" {
 test "two shortcuts in one folder get different names" {
   drive = drive_of(["a/b/sheet", "x/y/sheet"])
   wants = [want(drive, "a/b/sheet", 1), want(drive, "x/y/sheet", 1)]
-  made = plan(drive, usual, wants, search.choose(drive, usual, wants, 2), [])
+  made = plan(drive, usual, wants, search.choose(drive, usual, wants, 2), [], shows_hidden: false)
   expect made.proposals.map(each => copy each.name) == ["b - sheet", "y - sheet"]
 }
 
@@ -22,7 +22,8 @@ test "names are given in the report's order, so those above count as taken" {
     "a - b/c/sheet", "a/b - c/sheet", "x/c/sheet", "A - B/C/sheet", "a - B/c/Sheet",
   ]
   drive = drive_of(files)
-  made = plan(drive, usual, [], files.map(file => shortcut(drive, "", file)), [])
+  made =
+    plan(drive, usual, [], files.map(file => shortcut(drive, "", file)), [], shows_hidden: false)
   expect made.proposals.map(each => copy each.name) == [
     "a - b - c - sheet",
     "b - c - sheet",
@@ -46,7 +47,7 @@ test "a shortcut that only pays later is listed later" {
 fn expect_rules_kept(sample: Sample, limit: Size) {
   (drive, prices, wants) = sample.parts()
   shortcuts = search.choose(drive, prices, wants, limit)
-  made = plan(drive, prices, wants, shortcuts, [])
+  made = plan(drive, prices, wants, shortcuts, [], shows_hidden: false)
   expect made.proposals.size <= limit
   expect made.before.total == model_total(drive, prices, wants)
 

@@ -52,7 +52,7 @@ type Scanner {
 type NotAFile {}
 
 // Fails only if the top folder can't be read, or one of the `typed` folders can't be used.
-pub fn scan(folder: Path, rows: [Row], shows_hidden: Bool, typed: Folders = Folders {}) -> Scan {
+pub fn scan(folder: Path, rows: [Row], shows_hidden: Bool, typed: Folders) -> Scan {
   root = io.real_path(folder)
   var scanner = Scanner { found: Scan { root, drive: Drive { places: [] } }, shows_hidden }
   _ = scanner.folder_at(existing(folder), "", "")

@@ -159,7 +159,7 @@ test "a shortcut isn't put where it would be broken by its folder's other path" 
   make_files(["d/busy", "d/a/b/p/q/sheet", "d/m/p/q/sheet"])
   with FileInfo = BindMount {} {
     rows = [Row { file: "busy", frequency: 100 }, Row { file: "a/b/p/q/sheet", frequency: 1 }]
-    found = scan("d", rows, false)
+    found = scan("d", rows, false, Folders {})
     for shortcut in chosen_in(found, 5) {
       target = naming.target_for(found.root, found.drive, shortcut)
       for folder in paths_of("d/{found.drive.places[shortcut.folder].path}") {
@@ -208,7 +208,7 @@ test "by every path of the drive, names lead where the disk says, and so would t
   ]
 
   with FileInfo = BindMount {} {
-    found = scan("d", rows, false)
+    found = scan("d", rows, false, Folders {})
     expect_scan_agrees(found, "d", top)
 
     for place in found.drive.places {
@@ -451,14 +451,14 @@ test "a hidden link that can't be examined may lead anywhere" {
 
 test "the drive may be the whole file system" {
   make_files(["d/sheet"])
-  found = scan("/", [Row { file: "here/d/sheet", frequency: 1 }], false)
+  found = scan("/", [Row { file: "here/d/sheet", frequency: 1 }], false, Folders {})
   expect found.root == "/" and found.drive.places[found.wants[0].place].path == "here/d/sheet"
 }
 
 test "the top has to be a folder that can be read" {
   expect scan_for([]) fails io.Error { reason: :missing, .. }
   make_files(["file", "d/sheet"])
-  expect scan("file", [], false) fails io.Error { reason: :not_folder, .. }
+  expect scan("file", [], false, Folders {}) fails io.Error { reason: :not_folder, .. }
   file_details.chmod("d", 0)
   expect scan_for([]) fails io.Error { reason: :denied, .. }
 }
