@@ -98,6 +98,14 @@ pub fn join(folder: Str, name: Str) -> Text {
   if folder.is_empty() or folder == "/" { "{folder}{name}" } else { "{folder}/{name}" }
 }
 
+// The path of the folder that holds a path's last name.
+pub fn folder_of(path: Str) -> Str {
+  (above, name) = path.cut_last('/')
+  if name is none { "" } else if above.is_empty() { "/" } else { above }
+}
+
+pub fn name_of(path: Str) -> Str { path.cut_last('/').1 else path }
+
 pub fn is_hidden_name(name: Str, shows_hidden: Bool) -> Bool {
   name.starts_with(".") and not shows_hidden
 }

@@ -7,10 +7,10 @@ type Namesakes = Map<Text, List<PlaceId>>
 
 // The place of the wanted file at a real path, which is added if it's new.
 fn Scanner.add_file(edit self, real_path: Str) -> PlaceId {
-  folder = @folder_holding(real_path)
+  folder = @root.folder_holding(real_path)
   if @wanted_file(folder, real_path) is some(known) { return known }
   id = @add_place(Place { kind: :file, path: real_path })
-  key = unicode.name_key(cut_name(real_path).1)
+  key = unicode.name_key(drives.name_of(real_path))
   @files.get_or_insert(folder, Map()).get_or_insert(key, []).push(id)
   id
 }
@@ -18,7 +18,7 @@ fn Scanner.add_file(edit self, real_path: Str) -> PlaceId {
 // The wanted file at a real path, if there is one. `folder` is the one that holds it.
 fn Scanner.wanted_file(edit self, folder: Identity, real_path: Str) -> PlaceId? {
   in_folder = try @files.get(folder)
-  namesakes = copy try in_folder.get(unicode.name_key(cut_name(real_path).1))
+  namesakes = copy try in_folder.get(unicode.name_key(drives.name_of(real_path)))
   for id in namesakes {
     if @are_one_file(folder, copy @found.drive.places[id].path, real_path) { return id }
   }
@@ -30,34 +30,28 @@ fn Scanner.wanted_file(edit self, folder: Identity, real_path: Str) -> PlaceId? 
 // that's been moved has the same identity too, but `known` is then no longer a real path.
 fn Scanner.are_one_file(edit self, folder: Identity, known: Str, met: Str) -> Bool {
   if known == met { return true }
-  now = @real_path(@on_disk(known)) catch io.Error { reason: :missing | :not_folder, .. } {
+  now = @root.real_path(@root.on_disk(known)) catch io.Error {
+    reason: :missing | :not_folder,
+    ..,
+  } {
     return false
   }
 
-  if not is_same_path(now, known) or @folder_holding(known) != folder { return false }
-  (above, name) = cut_name(known)
-  other_name = cut_name(met).1
+  if not is_same_path(now, known) or @root.folder_holding(known) != folder { return false }
+  (name, other_name) = (drives.name_of(known), drives.name_of(met))
   if name == other_name { return true }
-  if not io.is_same_file(@on_disk(known), @on_disk(met)) { return false }
+  if not io.is_same_file(@root.on_disk(known), @root.on_disk(met)) { return false }
 
   // They're two spellings or two hard links, and only hard links are both listed.
   if not @listings.has(folder) {
-    names = io.list_names(@on_disk(above)) catch io.Error { reason: :denied, .. } {
-      return existing(@on_disk(known)).links == 1
+    names = io.list_names(
+      @root.on_disk(drives.folder_of(known))
+    ) catch io.Error { reason: :denied, .. } {
+      return existing(@root.on_disk(known)).links == 1
     }
 
     @listings[folder] = Set.of(names)
   }
 
   not (@listings[folder].has(name) and @listings[folder].has(other_name))
-}
-
-fn Scanner.folder_holding(self, real_path: Str) -> Identity {
-  identity(existing(@on_disk(cut_name(real_path).0)))
-}
-
-// Returns the path of the folder, with any slash at its end, and the name in it.
-fn cut_name(path: Str) -> (Str, Str) {
-  name = path.cut_last('/').1 else path
-  (path[..path.size - name.size], name)
 }

@@ -23,7 +23,7 @@ type Zones {
 }
 
 // Returns each folder once, in the report's order, so that the options' own order changes nothing.
-fn Scanner.find_folders(self, option: Str, spellings: [Text]) -> List<Given> {
+fn Root.find_folders(self, option: Str, spellings: [Text]) -> List<Given> {
   all = spellings.sorted().map(typed => @find_folder(option, typed))
   var found = List<Given>()
   for folder in all.sorted_by(each => system.raw_name_bytes(each.path)) {
@@ -39,7 +39,7 @@ fn Scanner.find_folders(self, option: Str, spellings: [Text]) -> List<Given> {
   found
 }
 
-fn Scanner.find_folder(self, option: Str, typed: Str) -> Given {
+fn Root.find_folder(self, option: Str, typed: Str) -> Given {
   // An unset shell variable mustn't pass for the top.
   if typed.is_empty() { fail refusal(option, `""`, "no folder is named") }
   (metadata, path) = (existing(@on_disk(typed)), @real_path(@on_disk(typed))) catch e {
@@ -75,31 +75,29 @@ fn Zones.new(well_known: [Given], ruled_out: [Given]) -> Zones {
   Zones { named, elsewhere: well_known.is_empty() }
 }
 
-fn Scanner.keep_shortcuts_to(edit self, take zones: Zones) {
+fn keep_shortcuts_to(take zones: Zones, root: Root, edit drive: Drive) {
   if zones.named.is_empty() { return }
-  for id in 0..@found.drive.places.size {
-    place = @found.drive.places[id]
+  for edit place in drive.places {
     if place.kind is not :folder or not place.takes_shortcuts { continue }
 
     // A folder that has gone since it was listed can't be shown to be allowed.
-    is_allowed = @is_allowed(place.path, edit zones) catch _ { false }
-    if not is_allowed { @found.drive.places[id].takes_shortcuts = false }
+    place.takes_shortcuts = zones.look_up(root, place.path) catch _ { false }
   }
 }
 
-// It asks the disk, since a link may have led the survey here past folders that it never met.
-fn Scanner.is_allowed(self, real_path: Str, edit zones: Zones) -> Bool {
-  if zones.by_path.get(real_path) is some(known) { return known }
-  is_allowed = if zones.named.get(identity(existing(@on_disk(real_path)))) is some(own) {
+// Returns whether shortcuts may go in a folder, and remembers that. It asks the disk, since a link
+// may have led the survey here past folders that it never met.
+fn Zones.look_up(edit self, root: Root, real_path: Str) -> Bool {
+  if @by_path.get(real_path) is some(known) { return known }
+  is_allowed = if @named.get(identity(existing(root.on_disk(real_path)))) is some(own) {
     own
   } else if real_path.is_empty() {
-    zones.elsewhere
+    @elsewhere
   } else {
-    (above, name) = real_path.cut_last('/')
-    @is_allowed(if name is none { "" } else { above }, edit zones)
+    @look_up(root, drives.folder_of(real_path))
   }
 
-  zones.by_path[real_path] = is_allowed
+  @by_path[real_path] = is_allowed
   is_allowed
 }
 

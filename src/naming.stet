@@ -71,7 +71,7 @@ pub fn name_for(
     return name
   }
 
-  own_name = drive.places[shortcut.target].path.split('/').last() else panic("a split has a part")
+  own_name = drives.name_of(drive.places[shortcut.target].path)
   var number = 1
   loop {
     prefix = if number == 1 { "Shortcut to " } else { "Shortcut {number} to " }

@@ -1,7 +1,7 @@
 // Reads a drive from the file system. The kernel resolves every link. Folders are told apart by
 // device and inode, so no spelling of a path makes one look like two. But a folder is a place for
 // each real path that it has, since `..` leads elsewhere from each path at which it's mounted.
-part files, folders
+part files, folders, root
 
 import file_details
 import io
@@ -34,9 +34,8 @@ pub data Scan {
 
 const max_links_in_path = 40  // Linux's MAXSYMLINKS
 
-type Identity = (Int, Int)
-
 type Scanner {
+  root: Root,
   found: Scan,
   shows_hidden: Bool,
   files: Map<Identity, Namesakes> = Map(),  // by the folders that hold them
@@ -53,12 +52,10 @@ type NotAFile {}
 
 // Fails only if the top folder can't be read, or one of the `typed` folders can't be used.
 pub fn scan(folder: Path, rows: [Row], shows_hidden: Bool, typed: Folders) -> Scan {
-  root = io.real_path(folder)
-  var scanner = Scanner { found: Scan { root, drive: Drive { places: [] } }, shows_hidden }
-  _ = scanner.folder_at(existing(folder), "", "")
-  starts = scanner.find_folders("--start", typed.starts)
-  well_known = scanner.find_folders("--in", typed.well_known)
-  ruled_out = scanner.find_folders("--not-in", typed.ruled_out)
+  var scanner = Scanner(folder, shows_hidden)
+  starts = scanner.root.find_folders("--start", typed.starts)
+  well_known = scanner.root.find_folders("--in", typed.well_known)
+  ruled_out = scanner.root.find_folders("--not-in", typed.ruled_out)
   zones = Zones(well_known, ruled_out)
   scanner.found.given = Folders {
     starts: paths_in(starts),
@@ -74,9 +71,18 @@ pub fn scan(folder: Path, rows: [Row], shows_hidden: Bool, typed: Folders) -> Sc
   }
 
   scanner.found.drive.well_known = well_known.map(each => scanner.listed_place(each))
-  scanner.keep_shortcuts_to(zones)
+  keep_shortcuts_to(zones, scanner.root, edit scanner.found.drive)
   scanner.leave_out_unpriceable()
   scanner.found
+}
+
+// It knows only the top folder, and hasn't listed that yet.
+fn Scanner.new(folder: Path, shows_hidden: Bool) -> Scanner {
+  root = Root { path: io.real_path(folder) }
+  found = Scan { root: root.path, drive: Drive { places: [] } }
+  var scanner = Scanner { root, found, shows_hidden }
+  _ = scanner.folder_at(existing(folder), "", "")
+  scanner
 }
 
 fn Scanner.add_want(edit self, row: Row) {
@@ -102,22 +108,22 @@ fn Scanner.locate(edit self, file: Str) -> PlaceId {
 
 // Returns its real path, or fails if it isn't a regular file that can be read.
 fn Scanner.readable_file(self, file: Str) -> Text {
-  path = @on_disk(file)
+  path = @root.on_disk(file)
   if existing(path).kind is not :file { fail NotAFile {} }
 
   // Opening it is the one test of readability that takes in modes, ACLs and a file server's rules.
   _ = file_details.open_regular_file(path)
-  @real_path(path)
+  @root.real_path(path)
 }
 
 // It stops at the top, since no route gains by coming back there.
 fn Scanner.note_folders_above(edit self, file: Str) {
   var path = file
-  while path.cut_last('/') is (above, some(_)) {
-    folder = identity(existing(@on_disk("{above}/")))
+  while path.has('/') and path != "/" {
+    folder = @root.folder_holding(path)
     if @folders.get(folder) is some(places) and places.has(top) { return }
     @on_the_way.add(folder)
-    path = above
+    path = drives.folder_of(path)
   }
 }
 
@@ -137,7 +143,7 @@ fn Scanner.list_all(edit self) {
 
 fn Scanner.list(edit self, folder: PlaceId) {
   folder_path = copy @found.drive.places[folder].path
-  on_disk = @on_disk(folder_path)
+  on_disk = @root.on_disk(folder_path)
   names = io.list_names(on_disk)
   if FileInfo.check_access(on_disk, :execute) is :failed(reason) { fail io.error(on_disk, reason) }
 
@@ -159,7 +165,7 @@ fn Scanner.list(edit self, folder: PlaceId) {
 // a dead end, such as a file that nobody wants.
 fn Scanner.follow(edit self, holder: Identity, path: Str) -> (PlaceId, Bool)? {
   // This is none if the name was removed since the listing.
-  metadata = try file_details.metadata(@on_disk(path), follow: false)
+  metadata = try file_details.metadata(@root.on_disk(path), follow: false)
   match metadata.kind {
     :folder => (@folder_at(metadata, path, path), false)
     :link => (try @follow_link(path), true)
@@ -169,7 +175,7 @@ fn Scanner.follow(edit self, holder: Identity, path: Str) -> (PlaceId, Bool)? {
 
 fn Scanner.follow_link(edit self, path: Str) -> PlaceId? {
   @found.link_count += 1
-  link = @on_disk(path)
+  link = @root.on_disk(path)
   target = existing(link) catch e {
     if e.reason is not (:missing | :invalid) { fail e }
     broken = BrokenLink { path, target: target_of(link), is_missing: e.reason is :missing }
@@ -179,12 +185,12 @@ fn Scanner.follow_link(edit self, path: Str) -> PlaceId? {
     return none
   }
 
-  if target.kind is :folder { return @folder_at(target, @real_path(link), path) }
+  if target.kind is :folder { return @folder_at(target, @root.real_path(link), path) }
   if target.kind is not :file { return none }
 
   // A file whose real path is too long to find can't be a wanted one, since theirs were found.
-  real_path = @real_path(link) catch io.Error { reason: :invalid, .. } { return none }
-  @wanted_file(@folder_holding(real_path), real_path)
+  real_path = @root.real_path(link) catch io.Error { reason: :invalid, .. } { return none }
+  @wanted_file(@root.folder_holding(real_path), real_path)
 }
 
 // The place of a folder that the name at `met_at` leads to.
@@ -201,23 +207,21 @@ fn Scanner.folder_at(edit self, metadata: Metadata, real_path: Str, met_at: Str)
 
   // A shortcut in a folder that's mounted twice would show at both paths, and be right for one.
   for twin in twins { @found.drive.places[twin].takes_shortcuts = false }
-  takes_shortcuts = twins.is_empty() and not is_outside and naming.has_room(@absolute(real_path))
+  takes_shortcuts =
+    twins.is_empty() and not is_outside and naming.has_room(@root.absolute(real_path))
   id = @add_place(Place { kind: :folder, path: real_path, takes_shortcuts })
   @folders[identity(metadata)] = twins + [id]
   @identities[id] = identity(metadata)
   id
 }
 
-// On a disk that ignores case, the kernel may spell a real path as it was first looked up.
-fn is_same_path(a: Str, b: Str) -> Bool { a == b or unicode.name_key(a) == unicode.name_key(b) }
-
 // A link may be broken only because another one is, which the scan won't meet if it's outside the
 // drive. A shortcut with the name that's missing there would bring both back to life.
 fn Scanner.add_onward_targets(edit self, path: Str, first_target: Str) {
-  var link = @absolute(path), target = Text(first_target)
+  var link = @root.absolute(path), target = Text(first_target)
   for _ in 0..max_links_in_path {
-    link = @broken_link_in(link.cut_last('/').0, target) else return
-    target = target_of(@on_disk(link))
+    link = @broken_link_in(drives.folder_of(link), target) else return
+    target = target_of(@root.on_disk(link))
     @found.broken_targets.push(target)
   }
 }
@@ -225,12 +229,12 @@ fn Scanner.add_onward_targets(edit self, path: Str, first_target: Str) {
 // Follows a link's target from its folder as far as it goes. If that ends at a broken link, returns
 // its absolute path.
 fn Scanner.broken_link_in(self, folder: Str, target: Str) -> Text? {
-  var path: Text = if target.starts_with("/") { "" } else { folder }
+  var path: Text = if target.starts_with("/") { "/" } else { folder }
   for name in target.split('/') {
     if name.is_empty() { continue }
-    path.add("/{name}")
-    if file_details.metadata(@on_disk(path), follow: true) is not none { continue }
-    metadata = try file_details.metadata(@on_disk(path), follow: false)
+    path = drives.join(path, name)
+    if file_details.metadata(@root.on_disk(path), follow: true) is not none { continue }
+    metadata = try file_details.metadata(@root.on_disk(path), follow: false)
     return if metadata.kind is :link { path } else { none }
   }
 
@@ -280,7 +284,7 @@ fn Scanner.leave_out_unpriceable(edit self) {
 fn Scanner.is_in_place(edit self, want: Want) -> Bool {
   real_path = @readable_file(want.name)
   real_path == @found.drive.places[want.place].path
-    or @wanted_file(@folder_holding(real_path), real_path) == want.place
+    or @wanted_file(@root.folder_holding(real_path), real_path) == want.place
 }
 
 // Whether a file's real path is itself a route, which the scan can only miss if the drive changes.
@@ -298,29 +302,4 @@ fn Scanner.is_in_plain_view(self, file: PlaceId, barriers: Set<Text>) -> Bool {
   true
 }
 
-// The user's list and the drive's links may name any path. The limits allow only reading.
-fn Scanner.on_disk(self, path: Str) -> Path { system.any_path(@absolute(path)) }
-
-fn Scanner.absolute(self, path: Str) -> Text {
-  if path.starts_with("/") { path } else { "{@prefix()}{path}" }
-}
-
-// Spells a path as `Place.path` does.
-fn Scanner.real_path(self, path: Path) -> Text {
-  absolute = io.real_path(path)
-  if absolute == @found.root { "" } else { absolute.trim_prefix(@prefix()) }
-}
-
-// What the real path of everything below the top starts with.
-fn Scanner.prefix(self) -> Text {
-  if @found.root == "/" { "/" } else { "{@found.root}/" }
-}
-
-// The metadata of what a path leads to in the end.
-fn existing(path: Path) -> Metadata {
-  file_details.metadata(path, follow: true) else fail io.error(path, :missing)
-}
-
 fn target_of(link: Path) -> Text { system.decode_file_name(file_details.link_target(link)) }
-
-fn identity(metadata: Metadata) -> Identity { (metadata.device, metadata.inode) }

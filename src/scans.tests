@@ -19,6 +19,13 @@ fn scan_for(files: [Str], typed: Folders = Folders {}, shows_hidden: Bool = fals
   scan("d", files.map(file => Row { file, frequency: 1 }), shows_hidden, typed)
 }
 
+// A scan that has listed every folder, and wants nothing.
+fn listed_scanner() -> Scanner {
+  var scanner = Scanner("d", shows_hidden: false)
+  scanner.list_all()
+  scanner
+}
+
 // The names to choose on the cheapest route to each wanted file, and its cost.
 fn routes_in(found: Scan) -> List<Text> {
   surveys.survey(found.drive, usual, found.wants).routes.map(route => {
@@ -71,7 +78,7 @@ test "on a disk that ignores case, a second spelling doesn't make one file into 
     file_details.chmod("d/a", each(0o700, 0o100))
   }
 
-  var scanner = Scanner { found: scan_for([]), shows_hidden: false }
+  var scanner = listed_scanner()
   wanted = scanner.add_file("A/SHEET")
   expect scanner.wanted_file(identity(existing("d/a")), "a/sheet") == wanted
   expect scanner.wanted_file(identity(existing("d/a")), "a/twin") is none
@@ -225,7 +232,7 @@ test "by every path of the drive, names lead where the disk says, and so would t
 
 test "on a disk that ignores case, a second spelling doesn't make one folder into two" {
   make_files(["d/a/b/sheet"])
-  var scanner = Scanner { found: scan_for([]), shows_hidden: false }
+  var scanner = listed_scanner()
   listed = scanner.folder_at(existing("d/a/b"), "a/b", "a/b")
   expect scanner.folder_at(existing("d/a/b"), "A/B", "link") == listed
   expect scanner.found.drive.places[listed].takes_shortcuts
@@ -295,9 +302,7 @@ test "wanted files that can't be priced are left out, with the reason" {
 
 // A scan that has found its one wanted file, and listed nothing yet.
 fn scanner_for(file: Str) -> Scanner {
-  found = Scan { root: "/here/d", drive: Drive { places: [] } }
-  var scanner = Scanner { found, shows_hidden: false }
-  _ = scanner.folder_at(existing("d"), "", "")
+  var scanner = Scanner("d", shows_hidden: false)
   scanner.add_want(Row { file, frequency: 1 })
   scanner
 }
@@ -570,10 +575,10 @@ test "a folder that's outside the drive or mounted twice can't be allowed" {
 
 test "on a disk that ignores case, an option's real path may be spelled unlike the survey's" {
   make_files(["d/a/b/c/sheet"])
-  var scanner = Scanner { found: scan_for([]), shows_hidden: false }
+  var scanner = listed_scanner()
   listed = scanner.folder_at(existing("d/a/b"), "a/b", "a/b")
   given = Given { option: "", typed: "A/B", path: "A/B", identity: identity(existing("d/a/b")) }
   expect scanner.listed_place(given) == listed
-  scanner.keep_shortcuts_to(Zones([], [given]))
+  keep_shortcuts_to(Zones([], [given]), scanner.root, edit scanner.found.drive)
   expect hosts_in(scanner.found) == ["", "a"]
 }
