@@ -70,7 +70,7 @@ fn run(options: Options) -> u8 {
 
   prices = Prices { folder: options.folder_cost, name: options.name_cost }
   shortcuts = search.choose(scan.drive, prices, scan.wants, options.limit)
-  plan = plans.plan(scan.drive, prices, scan.wants, shortcuts, scan.broken_targets, options.hidden)
+  plan = plans.plan(scan.drive, prices, scan.wants, shortcuts, scan.broken.targets, options.hidden)
   output = if options.script {
     script.bytes(scan.root, plan)
   } else {

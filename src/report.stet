@@ -103,7 +103,7 @@ fn add_route(edit lines: List<Text>, label: Str, drive: Drive, want: Want, route
 }
 
 fn broken_link_lines(scan: Scan) -> List<Text> {
-  scan.broken_links.map(link => {
+  scan.broken.links.map(link => {
     fault = if link.is_missing { "is missing" } else { "can't be followed to an end" }
     "{link.path} -> {link.target}, which {fault}"
   })

@@ -1,7 +1,7 @@
 // Reads a drive from the file system. The kernel resolves every link. Folders are told apart by
 // device and inode, so no spelling of a path makes one look like two. But a folder is a place for
 // each real path that it has, since `..` leads elsewhere from each path at which it's mounted.
-part files, folders, root
+part broken_links, files, folders, root
 
 import file_details
 import io
@@ -13,9 +13,6 @@ import ./naming
 import ./surveys { Want }
 import ./wanted { Row }
 
-// If the target isn't missing, the kernel gave up on it, as it does on a circle of links.
-pub data BrokenLink { path: Text, target: Text, is_missing: Bool }
-
 // Something that the survey couldn't look into or price, and why.
 pub data Gap { path: Text, reason: Text }
 
@@ -26,13 +23,9 @@ pub data Scan {
   wants: List<Want> = [],       // in the list's order
   left_out: List<Gap> = [],     // the rest of the list
   unseen: List<Gap> = [],
-  broken_links: List<BrokenLink> = [],
-  // The targets of those links, and of any broken links outside the drive that they go through.
-  broken_targets: List<Text> = [],
+  broken: BrokenLinks = BrokenLinks {},
   link_count: Int = 0,
 }
-
-const max_links_in_path = 40  // Linux's MAXSYMLINKS
 
 type Scanner {
   root: Root,
@@ -178,10 +171,7 @@ fn Scanner.follow_link(edit self, path: Str) -> PlaceId? {
   link = @root.on_disk(path)
   target = existing(link) catch e {
     if e.reason is not (:missing | :invalid) { fail e }
-    broken = BrokenLink { path, target: target_of(link), is_missing: e.reason is :missing }
-    @found.broken_targets.push(broken.target)
-    @found.broken_links.push(broken)
-    if broken.is_missing { @add_onward_targets(path, broken.target) }
+    @found.broken.add(@root, path, is_missing: e.reason is :missing)
     return none
   }
 
@@ -213,32 +203,6 @@ fn Scanner.folder_at(edit self, metadata: Metadata, real_path: Str, met_at: Str)
   @folders[identity(metadata)] = twins + [id]
   @identities[id] = identity(metadata)
   id
-}
-
-// A link may be broken only because another one is, which the scan won't meet if it's outside the
-// drive. A shortcut with the name that's missing there would bring both back to life.
-fn Scanner.add_onward_targets(edit self, path: Str, first_target: Str) {
-  var link = @root.absolute(path), target = Text(first_target)
-  for _ in 0..max_links_in_path {
-    link = @broken_link_in(drives.folder_of(link), target) else return
-    target = target_of(@root.on_disk(link))
-    @found.broken_targets.push(target)
-  }
-}
-
-// Follows a link's target from its folder as far as it goes. If that ends at a broken link, returns
-// its absolute path.
-fn Scanner.broken_link_in(self, folder: Str, target: Str) -> Text? {
-  var path: Text = if target.starts_with("/") { "/" } else { folder }
-  for name in target.split('/') {
-    if name.is_empty() { continue }
-    path = drives.join(path, name)
-    if file_details.metadata(@root.on_disk(path), follow: true) is not none { continue }
-    metadata = try file_details.metadata(@root.on_disk(path), follow: false)
-    return if metadata.kind is :link { path } else { none }
-  }
-
-  none
 }
 
 fn Scanner.add_place(edit self, take place: Place) -> PlaceId {
@@ -301,5 +265,3 @@ fn Scanner.is_in_plain_view(self, file: PlaceId, barriers: Set<Text>) -> Bool {
 
   true
 }
-
-fn target_of(link: Path) -> Text { system.decode_file_name(file_details.link_target(link)) }

@@ -243,7 +243,7 @@ test "a link to a file that nobody wants is only a name" {
   make_link("d/link", each("other", "../d2/other"))
   found = scan_for(["sheet"])
   expect routes_in(found) == ["sheet 13"] and found.drive.places.size == 2
-  expect found.unseen.is_empty() and found.broken_links.is_empty()
+  expect found.unseen.is_empty() and found.broken.links.is_empty()
 }
 
 test "the list may spell a file in any way" {
@@ -261,7 +261,7 @@ test "broken links are noticed, and links back up aren't followed for ever" {
   make_link("d/through", "a/sheet/x")
   found = scan_for(["a/sheet"])
   expect found.link_count == 4 and found.drive.places.size == 3
-  expect found.broken_links == [
+  expect found.broken.links == [
     BrokenLink { path: "gone", target: "a/old", is_missing: true },
     BrokenLink { path: "self", target: "self", is_missing: false },
     BrokenLink { path: "through", target: "a/sheet/x", is_missing: true },
@@ -274,8 +274,8 @@ test "a broken link is followed through the broken links outside the drive" {
   make_link("desk", "home/ann/old/")
   make_link("home/ann/old", "/here/d/Shortcut to a")
   found = scan_for([])
-  expect found.broken_links.map(link => copy link.path) == ["a/back"] and found.unseen.is_empty()
-  expect found.broken_targets == ["../../desk//x", "home/ann/old/", "/here/d/Shortcut to a"]
+  expect found.broken.links.map(link => copy link.path) == ["a/back"] and found.unseen.is_empty()
+  expect found.broken.targets == ["../../desk//x", "home/ann/old/", "/here/d/Shortcut to a"]
 }
 
 test "a broken link in a folder outside the drive is followed, if that's on a wanted file's path" {
@@ -283,7 +283,7 @@ test "a broken link in a folder outside the drive is followed, if that's on a wa
   make_link("d/shared", "../d2")
   make_link("d2/back", "../relay")
   make_link("relay", "d/Shortcut to d2")
-  expect scan_for(["shared/rates"]).broken_targets == ["../relay", "d/Shortcut to d2"]
+  expect scan_for(["shared/rates"]).broken.targets == ["../relay", "d/Shortcut to d2"]
 }
 
 test "wanted files that can't be priced are left out, with the reason" {
@@ -373,7 +373,7 @@ test "a link to a folder outside, or to something that can't be examined, may le
   make_link("d/rates", "../d2/rates")
   file_details.chmod("d/locked", 0)
   found = scan_for(["rates"])
-  expect routes_in(found) == ["rates 14"] and found.broken_links.is_empty()
+  expect routes_in(found) == ["rates 14"] and found.broken.links.is_empty()
   expect found.drive.places[found.wants[0].place].path == "/here/d2/rates"
   expect lines(found.unseen) == """
     away: it leads to a folder outside the drive
@@ -403,7 +403,7 @@ test "outside the drive, only the folders on a wanted file's path are listed" {
   make_link("d2/old", "gone")
   found = scan_for(["/here/d/sheet"])
   expect found.unseen.map(gap => copy gap.path) == ["all", "shared"]
-  expect found.broken_links.is_empty()
+  expect found.broken.links.is_empty()
 
   further = scan_for(["shared/2027/rates"])
   expect further.drive.places
@@ -411,7 +411,7 @@ test "outside the drive, only the folders on a wanted file's path are listed" {
       .map(place => (copy place.path, place.takes_shortcuts))
     == [("", true), ("/", false), ("/here/d2", false), ("/here", false), ("/here/d2/2027", false)]
   expect further.unseen.any(gap => gap.path == "/here/d2/2026")
-  expect further.broken_links.map(link => copy link.path) == ["/here/d2/old"]
+  expect further.broken.links.map(link => copy link.path) == ["/here/d2/old"]
 }
 
 // The drive is d.
