@@ -14,7 +14,21 @@ import ./surveys { Want }
 import ./wanted { Row }
 
 // Something that the survey couldn't look into or price, and why.
-pub data Gap { path: Text, reason: Text }
+pub data Gap { path: Text, reason: Reason }
+
+pub type Reason = failed(FsError) | not_a_file | outside | no_route | changed
+
+Reason is Shown {
+  fn text(self) -> Text {
+    match self {
+      :failed(error) => "{error}"
+      :not_a_file => "it isn't a regular file"
+      :outside => "it leads to a folder outside the drive"
+      :no_route => "no route leads to it from the top"
+      :changed => "it changed during the survey"
+    }
+  }
+}
 
 pub data Scan {
   root: Text,  // the real, absolute path of the top folder
@@ -80,9 +94,9 @@ fn Scanner.new(folder: Path, shows_hidden: Bool) -> Scanner {
 
 fn Scanner.add_want(edit self, row: Row) {
   place = @locate(row.file) catch e {
-    reason = match e {
-      io.Error(failure) => "{failure.reason}"
-      NotAFile(_) => "it isn't a regular file"
+    reason: Reason = match e {
+      io.Error(failure) => :failed(failure.reason)
+      NotAFile(_) => :not_a_file
     }
 
     @found.left_out.push(Gap { path: row.file, reason })
@@ -127,7 +141,7 @@ fn Scanner.list_all(edit self) {
   var next: PlaceId = top + 1
   while next < @found.drive.places.size {
     if @found.drive.places[next].kind is :folder {
-      @list(next) catch e { @mark_unseen(next, "{e.reason}") }
+      @list(next) catch e { @mark_unseen(next, :failed(e.reason)) }
     }
 
     next += 1
@@ -146,7 +160,7 @@ fn Scanner.list(edit self, folder: PlaceId) {
     if not is_hidden { @found.drive.places[folder].shown_names += 1 }
 
     path = drives.join(folder_path, name)
-    leads = @follow(holder, path) catch e { some((@add_unseen(path, "{e.reason}"), false)) }
+    leads = @follow(holder, path) catch e { some((@add_unseen(path, :failed(e.reason)), false)) }
     (to, is_link) = leads else continue
     @found.drive.places[folder].ways.push(Way { name, to, is_link, is_hidden })
   }
@@ -186,9 +200,7 @@ fn Scanner.follow_link(edit self, path: Str) -> PlaceId? {
 // The place of a folder that the name at `met_at` leads to.
 fn Scanner.folder_at(edit self, metadata: Metadata, real_path: Str, met_at: Str) -> PlaceId {
   is_outside = drives.is_outside(real_path)
-  if is_outside and not @on_the_way.has(identity(metadata)) {
-    return @add_unseen(met_at, "it leads to a folder outside the drive")
-  }
+  if is_outside and not @on_the_way.has(identity(metadata)) { return @add_unseen(met_at, :outside) }
 
   twins = copy @folders.get_or_insert(identity(metadata), [])
   for twin in twins {
@@ -211,12 +223,12 @@ fn Scanner.add_place(edit self, take place: Place) -> PlaceId {
   id
 }
 
-fn Scanner.add_unseen(edit self, path: Str, reason: Str) -> PlaceId {
+fn Scanner.add_unseen(edit self, path: Str, reason: Reason) -> PlaceId {
   @found.unseen.push(Gap { path, reason })
   @add_place(Place { kind: :unseen, path })
 }
 
-fn Scanner.mark_unseen(edit self, folder: PlaceId, reason: Str) {
+fn Scanner.mark_unseen(edit self, folder: PlaceId, reason: Reason) {
   @found.drive.places[folder].kind = :unseen
   @found.unseen.push(Gap { path: @found.drive.places[folder].path, reason })
 }
@@ -228,7 +240,7 @@ fn Scanner.leave_out_unpriceable(edit self) {
   // A folder that was missing at its turn is a change, and not a reason for having no route.
   barriers = Set.of(
     @found.unseen
-      .filter(gap => gap.reason != "{FsError.missing}")
+      .filter(gap => gap.reason is not :failed(:missing))
       .map(gap => unicode.name_key(gap.path))
   )
 
@@ -237,9 +249,9 @@ fn Scanner.leave_out_unpriceable(edit self) {
     if is_in_place and is_reached[want.place] {
       @found.wants.push(want)
     } else if is_in_place and not @is_in_plain_view(want.place, barriers) {
-      @found.left_out.push(Gap { path: want.name, reason: "no route leads to it from the top" })
+      @found.left_out.push(Gap { path: want.name, reason: :no_route })
     } else {
-      @found.left_out.push(Gap { path: want.name, reason: "it changed during the survey" })
+      @found.left_out.push(Gap { path: want.name, reason: :changed })
     }
   }
 }
