@@ -39,6 +39,12 @@ pub data Drive {
   well_known: List<PlaceId> = [],  // those that --in names, where they know to look for shortcuts
 }
 
+pub fn Drive.add_place(edit self, take place: Place) -> PlaceId {
+  id: PlaceId = @places.size
+  @places.push(place)
+  id
+}
+
 // The ways that people can see.
 pub fn Drive.browsing_graph(self) -> Graph {
   Graph.of(

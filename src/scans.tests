@@ -79,9 +79,10 @@ test "on a disk that ignores case, a second spelling doesn't make one file into 
   }
 
   var scanner = listed_scanner()
-  wanted = scanner.add_file("A/SHEET")
-  expect scanner.wanted_file(identity(existing("d/a")), "a/sheet") == wanted
-  expect scanner.wanted_file(identity(existing("d/a")), "a/twin") is none
+  wanted = scanner.files.add(edit scanner.found.drive, "A/SHEET", "A/SHEET")
+  folder = identity(existing("d/a"))
+  expect scanner.files.look_up(scanner.found.drive, folder, "a/sheet") == wanted
+  expect scanner.files.look_up(scanner.found.drive, folder, "a/twin") is none
 }
 
 // Numbers the files as if they were spread over two disks, each of which counts its own inodes.
@@ -303,12 +304,12 @@ test "wanted files that can't be priced are left out, with the reason" {
 // A scan that has found its one wanted file, and listed nothing yet.
 fn scanner_for(file: Str) -> Scanner {
   var scanner = Scanner("d", shows_hidden: false)
-  scanner.add_want(Row { file, frequency: 1 })
+  scanner.found.add_want(edit scanner.files, Row { file, frequency: 1 })
   scanner
 }
 
 fn Scanner.expect_changed(edit self, file: Str) {
-  @leave_out_unpriceable()
+  @found.leave_out_unpriceable(edit @files, @shows_hidden)
   expect @found.wants.is_empty()
     and lines(@found.left_out) == "{file}: it changed during the survey"
 }
