@@ -1,4 +1,4 @@
-// Which shortcuts may be proposed at all.
+// Which shortcuts may be proposed at all, and which of them may be chosen together.
 //
 // A shortcut sits in a folder on today's route to its target. People meet it on their way, where
 // one in some unrelated, emptier folder would be cheap only on paper. The exception is a well-known
@@ -11,28 +11,84 @@ import ./routes { Prices }
 import ./safety
 import ./surveys { Want }
 
-// Says of each place whether it's a wanted file, or a folder from which one can be browsed to.
-pub fn leads_to_wanted(drive: Drive, wants: [Want]) -> List<Bool> {
-  leads_to_any(drive, wants.map(want => want.place))
+pub type Candidates {
+  pub readonly shortcuts: List<Shortcut>,  // Those with the same target are next to each other.
+  pub readonly drive: ProofOnly<Drive>,
+  can_loop: Bool,    // whether some of them may make a loop together
+  sources: Sources,  // of the whole drive, since a loop may go anywhere
+}
+  claim @sources.are_of(@drive) and drives.are_well_placed(@drive, @shortcuts)
+  claim every shortcut in @shortcuts {
+    shortcut.target < @drive.places.size and safety.does_no_harm(@drive, shortcut)
+  }
+
+  claim @can_loop or loops.make_no_loop(@drive, @shortcuts)
+
+pub fn Candidates.new(drive: Drive, prices: Prices, wants: [Want]) -> Candidates {
+  claim result.drive == drive
+
+  sources = Sources(drive)
+  shortcuts = find(drive, sources, prices, wants)
+  Candidates {
+    shortcuts,
+    drive: proof_only(drive),
+    can_loop: not drive.well_known.is_empty(),
+    sources,
+  }
 }
 
+// Each is a candidate, and they make no loop.
+pub spec fn Candidates.go_together(self, chosen: [Shortcut]) -> Bool {
+  (every shortcut in chosen { @shortcuts.has(shortcut) }) and loops.make_no_loop(@drive, chosen)
+}
+
+// The targets with which a candidate in `folder` would close a loop, once `chosen` are there.
+pub fn Candidates.looping_targets(self, folder: PlaceId, chosen: [Shortcut]) -> Set<PlaceId> {
+  claim every next in @shortcuts {
+    if @go_together(chosen) and next.folder == folder and not result.has(next.target) {
+      @go_together(chosen + [next])
+    }
+  }
+
+  if not @can_loop {
+    prove every next in @shortcuts {
+      if @go_together(chosen) { @go_together(chosen + [next]) }
+    } by {
+      loops.fewer_make_no_loop(@drive, @shortcuts, chosen + [next])
+    }
+
+    return Set()
+  }
+
+  leads_back = @sources.leading_to(folder, chosen)
+  prove every next in @shortcuts {
+    if @go_together(chosen) and next.folder == folder and not leads_back.has(next.target) {
+      @go_together(chosen + [next])
+    }
+  } by {
+    loops.one_more_makes_no_loop(@drive, @sources, chosen, leads_back, next)
+  }
+
+  leads_back
+}
+
+// Says of each place whether it's one of the goals, or a folder from which one can be browsed to.
 pub fn leads_to_any(drive: Drive, goals: [PlaceId]) -> List<Bool> {
   // allow(slow-guard): it's one pass over the goals, beside a pass over the whole drive.
   drive.browsing_graph().reversed().reached(goals.map(goal => Int(goal)))
 }
 
-// Those with the same target are next to each other.
-pub fn find(drive: Drive, sources: Sources, prices: Prices, wants: [Want]) -> List<Shortcut> {
+fn find(drive: Drive, sources: Sources, prices: Prices, wants: [Want]) -> List<Shortcut> {
   proved require sources.are_of(drive)
   claim every shortcut in result {
     shortcut.target < drive.places.size and safety.does_no_harm(drive, shortcut)
   }
 
-  claim if drive.well_known.is_empty() { safety.are_safe_together(drive, result) }
+  claim if drive.well_known.is_empty() { loops.make_no_loop(drive, result) }
   claim drives.are_well_placed(drive, result)
 
   ranking = ranks.ranking(drive)
-  is_useful = leads_to_wanted(drive, wants)
+  is_useful = leads_to_any(drive, wants.map(want => want.place))
   arrivals = routes.explore(drive, prices)
   well_known = drive.well_known
     .filter(folder => arrivals.has(folder) and drive.places[folder].takes_shortcuts)
@@ -59,7 +115,7 @@ pub fn find(drive: Drive, sources: Sources, prices: Prices, wants: [Want]) -> Li
     }
   }
 
-  proof if drive.well_known.is_empty() { ranks.permitted_are_safe(drive, ranking, shortcuts) }
+  proof if drive.well_known.is_empty() { ranks.permitted_make_no_loop(drive, ranking, shortcuts) }
   shortcuts
 }
 

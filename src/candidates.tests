@@ -1,7 +1,7 @@
 import ./samples { Growth, Team, add, drive_of, grown, link, shortcut, usual, want, wants_in }
 
 fn is_candidate(drive: Drive, folder: Str, target: Str) -> Bool {
-  find(drive, Sources(drive), usual, [want(drive, "a/b/c/sheet", 1)])
+  Candidates(drive, usual, [want(drive, "a/b/c/sheet", 1)]).shortcuts
     .has(shortcut(drive, folder, target))
 }
 
@@ -53,8 +53,8 @@ test "exactly the safe shortcuts along today's routes or in well-known folders a
   var drive = grown(growths)
   if team is some(given) { given.apply(edit drive) }
   wants = wants_in(drive, [])
-  found = find(drive, Sources(drive), usual, wants)
-  is_useful = leads_to_wanted(drive, wants)
+  found = Candidates(drive, usual, wants).shortcuts
+  is_useful = leads_to_any(drive, wants.map(each => each.place))
   arrivals = routes.explore(drive, usual)
   var expected = List<Shortcut>()
   for target in 0..drive.places.size {

@@ -1,4 +1,14 @@
-// Finds the targets with which a folder's shortcut would close a loop, given the other shortcuts.
+// Keeps shortcuts from making a loop. They make none if the places can be given heights, so that no
+// way goes up and every shortcut goes down (`make_no_loop`). There are two ways to show that.
+//
+// ranks.stet works out one set of heights in advance, and then judges a shortcut by one comparison.
+// That settles those on today's routes, of which there can be a great many, since each only leads
+// where its folder already did.
+//
+// A shortcut in a well-known folder may lead somewhere new. One from A to B and one from B to A may
+// each be safe alone, so no fixed heights would do for both. For those, `Sources` searches the
+// drive for the targets that would close a loop, given the other shortcuts. That's right for any
+// shortcut, but costs a search for each folder.
 part proofs/loops
 
 import ./drives { Drive, PlaceId, Shortcut }

@@ -1,24 +1,20 @@
 // Ranks a drive's places so that no way leads to a higher rank. A shortcut that leads to a lower
-// rank then can't be part of a loop, however many others like it there are.
+// rank then can't be part of a loop, however many others like it there are. loops.stet says why
+// that isn't enough for every shortcut.
 part proofs/ranks
 
 import ./drives { Drive, PlaceId, Shortcut }
+import ./loops { never_rises }
 import ./safety
 
 pub data Ranking {
-  ranks: List<Size>,
-  lowest_unseen: Size,  // nothing with a lower rank leads to a place that's unseen
+  ranks: List<Int>,
+  lowest_unseen: Int,  // nothing with a lower rank leads to a place that's unseen
 }
 
 pub spec fn is_ranked(drive: Drive, ranking: Ranking) -> Bool {
   never_rises(drive, ranking.ranks) and every id, place in drive.places {
     if place.kind is :unseen { ranking.ranks[id] >= ranking.lowest_unseen }
-  }
-}
-
-spec fn never_rises(drive: Drive, ranks: [Size]) -> Bool {
-  ranks.size == drive.places.size and every id, place in drive.places {
-    every way in place.ways { way.to >= ranks.size or ranks[way.to] <= ranks[id] }
   }
 }
 
@@ -44,7 +40,7 @@ pub fn ranking(drive: Drive) -> Ranking {
   may_lead_anywhere = whole.ancestors(drive.places.map(place => place.kind is :unseen))
   order = whole.strongly_connected_components().order.filter(id => not may_lead_anywhere[id])
   ranks = ranks_by(drive, order)
-  var lowest_unseen: Size = order.size
+  var lowest_unseen: Int = order.size
   for id, place in drive.places {
     if place.kind is :unseen { lowest_unseen = min(lowest_unseen, ranks[id]) }
   }
@@ -53,10 +49,10 @@ pub fn ranking(drive: Drive) -> Ranking {
 }
 
 // A place's rank is the position of the first in `order` that leads to it, or else `order.size`.
-fn ranks_by(drive: Drive, order: [u32]) -> List<Size> {
+fn ranks_by(drive: Drive, order: [u32]) -> List<Int> {
   claim never_rises(drive, result)
 
-  unranked: Size = order.size
+  unranked: Int = order.size
   var ranks = List.filled(drive.places.size, unranked), waiting = List<PlaceId>()
   for rank, start in order {
     invariant never_rises(drive, ranks) and waiting.is_empty()

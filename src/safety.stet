@@ -1,4 +1,9 @@
-// The last check that a shortcut makes no loop. It shares nothing with the code that chose it.
+// Defines what it is for shortcuts to be safe: `does_no_harm` for one, and `are_safe_together` for
+// several. The proofs in ranks.stet, loops.stet, candidates.stet and search.stet all aim at those.
+// `is_safe` is also the last check of a finished plan.
+//
+// This has to stay independent of the search, and use none of those modules. Otherwise one slip
+// could change both the choice and the rule that judges it.
 part proofs/safety
 
 import ./drives { Drive, PlaceId, Shortcut }

@@ -2,9 +2,9 @@
 // Then each is reconsidered, since later ones may have taken over its work.
 part prospects
 
-import ./candidates
+import ./candidates { Candidates }
 import ./drives { Drive, Place, PlaceId, Shortcut }
-import ./loops { Sources }
+import ./loops
 import ./routes { Arrivals, Prices, cost_of }
 import ./safety
 import ./surveys { Want }
@@ -16,11 +16,8 @@ type Search {
   prices: Prices,
   frequencies: Map<PlaceId, Int>,
   is_on_route: List<Bool>,  // whether each place is on today's route to a wanted file
-  candidates: List<Shortcut>,
-  can_loop: Bool,    // whether candidates may make a loop together
-  sources: Sources,  // of the whole drive, since a loop may go anywhere
+  candidates: Candidates,
 }
-  claim every shortcut in @candidates { shortcut.target < @sources.by_place.size }
 
 type Offer { shortcut: Shortcut, saving: i128 }
 
@@ -34,11 +31,11 @@ pub fn choose(drive: Drive, prices: Prices, wants: [Want], limit: Size) -> List<
 
   search = Search(drive, prices, wants)
   var chosen = List<Shortcut>()
-  proof loops.none_make_no_loop(drive, search.sources)
+  proof loops.none_make_no_loop(drive)
 
   // This ends, since each change lowers the total, or keeps it with fewer shortcuts.
   loop {
-    invariant search.allows(chosen)
+    invariant search.candidates.go_together(chosen)
 
     while chosen.size < limit and search.best_after(chosen) is some(offer) {
       chosen.push(offer.shortcut)
@@ -55,26 +52,22 @@ pub fn choose(drive: Drive, prices: Prices, wants: [Want], limit: Size) -> List<
 
   spec unordered = chosen
   ordered = search.in_saving_order(chosen)
-  proof if search.can_loop {
-    loops.fewer_make_no_loop(search.sources, unordered, ordered)
-    loops.are_safe_together(drive, search.sources, ordered)
-  }
-
+  proof loops.fewer_make_no_loop(drive, unordered, ordered)
+  proof loops.no_loop_means_safe(drive, ordered)
   ordered
 }
 
-spec fn Search.allows(self, shortcuts: [Shortcut]) -> Bool {
-  (every shortcut in shortcuts { @candidates.has(shortcut) })
-    and if @can_loop { loops.make_no_loop(@sources, shortcuts) }
-}
-
 spec fn Search.allows_all_of(self, host: Host) -> Bool {
-  every target in host.targets { @candidates.has(Shortcut { folder: host.folder, target }) }
+  every target in host.targets {
+    @candidates.shortcuts.has(Shortcut { folder: host.folder, target })
+  }
 }
 
 // Returns a better list, if there's one that drops the shortcut at `position` or replaces it.
 fn Search.reconsider(self, chosen: [Shortcut], position: Size) -> List<Shortcut>? {
-  claim if @allows(chosen) and result is some(better) { @allows(better) }
+  claim if @candidates.go_together(chosen) and result is some(better) {
+    @candidates.go_together(better)
+  }
 
   total = @total_with(chosen)
   var revised = chosen[..position] + chosen[position + 1..]
@@ -105,10 +98,7 @@ fn Search.in_saving_order(self, take waiting: List<Shortcut>) -> List<Shortcut> 
 }
 
 fn Search.new(drive: Drive, prices: Prices, wants: [Want]) -> Search {
-  claim result.sources.are_of(drive)
-  claim every shortcut in result.candidates { safety.does_no_harm(drive, shortcut) }
-  claim result.can_loop or safety.are_safe_together(drive, result.candidates)
-  claim drives.are_well_placed(drive, result.candidates)
+  claim result.candidates.drive == drive
 
   is_useful = candidates.leads_to_any(drive, wants.map(want => want.place) + drive.well_known)
   places = drive.places.map(place => Place {
@@ -120,16 +110,12 @@ fn Search.new(drive: Drive, prices: Prices, wants: [Want]) -> Search {
 
   var frequencies = Map<PlaceId, Int>()
   for want in wants { frequencies.get_or_insert(want.place, 0) += want.frequency }
-  sources = Sources(drive)
-  found = candidates.find(drive, sources, prices, wants)
   Search {
     drive: Drive { places, starts: drive.starts },
     prices,
     frequencies,
     is_on_route: on_routes(drive, prices, wants),
-    candidates: found,
-    can_loop: not drive.well_known.is_empty(),
-    sources,
+    candidates: Candidates(drive, prices, wants),
   }
 }
 
@@ -140,8 +126,10 @@ fn Search.new(drive: Drive, prices: Prices, wants: [Want]) -> Search {
 // the folder. But that's the same for all of a folder's shortcuts, and it can only lower a saving.
 // So folders are tried in order of what they could save with no clutter, until none could win.
 fn Search.best_after(self, chosen: [Shortcut]) -> Offer? {
-  claim if result is some(offer) { @candidates.has(offer.shortcut) }
-  claim if @allows(chosen) and result is some(offer) { @allows(chosen + [offer.shortcut]) }
+  claim if result is some(offer) { @candidates.shortcuts.has(offer.shortcut) }
+  claim if @candidates.go_together(chosen) and result is some(offer) {
+    @candidates.go_together(chosen + [offer.shortcut])
+  }
 
   var drive = @drive_with(chosen)
   now = routes.explore(drive, @prices)
@@ -149,7 +137,7 @@ fn Search.best_after(self, chosen: [Shortcut]) -> Offer? {
 
   var prospects = Prospects(self, drive, now)
   var bounds = Map<(PlaceId, Group), i128>(), hosts = Map<PlaceId, Host>()
-  for Shortcut { folder, target } in @candidates {
+  for Shortcut { folder, target } in @candidates.shortcuts {
     invariant every id, host in hosts { host.folder == id and @allows_all_of(host) }
 
     arrival = @cost_through(drive, now, folder)
@@ -172,7 +160,7 @@ fn Search.best_after(self, chosen: [Shortcut]) -> Offer? {
 
     clutter = @total(cluttered) - total
     arrival = @cost_through(drive, now, host.folder)
-    leads_back = if @can_loop { @sources.leading_to(host.folder, chosen) } else { Set<PlaceId>() }
+    leads_back = @candidates.looping_targets(host.folder, chosen)
     var tried = Set<Group>()
     for target in host.targets {
       if leads_back.has(target) { continue }
@@ -182,13 +170,6 @@ fn Search.best_after(self, chosen: [Shortcut]) -> Offer? {
       if not tried.add(group) { continue }
       saving = gain(prospects.files[group], cluttered, arrival) - clutter
       if saving > (best?.saving else 0) {
-        proof if @can_loop and @allows(chosen) {
-          loops.one_more_makes_no_loop(@sources, chosen, leads_back, Shortcut {
-            folder: host.folder,
-            target,
-          })
-        }
-
         best = Offer { shortcut: Shortcut { folder: host.folder, target }, saving }
       }
     }

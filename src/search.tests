@@ -98,7 +98,7 @@ fn expect_no_better_swap(drive: Drive, prices: Prices, wants: [Want], limit: Siz
   total = model_total(model_with(drive, chosen), prices, wants)
   var rests = chosen.map(dropped => chosen.filter(each => each != dropped))
   if chosen.size < limit { rests.push(chosen) }
-  for next in candidates.find(drive, Sources(drive), prices, wants) {
+  for next in Candidates(drive, prices, wants).shortcuts {
     for rest in rests {
       if not samples.model_are_safe(drive, copy rest + [next]) { continue }
       expect model_total(model_with(drive, copy rest + [next]), prices, wants) >= total
@@ -116,7 +116,7 @@ fn expect_best_offers(drive: Drive, prices: Prices, wants: [Want]) {
   var chosen = List<Shortcut>()
   for _ in 0..4 {
     total = model_total(model_with(drive, chosen), prices, wants)
-    savings = search.candidates
+    savings = search.candidates.shortcuts
       .filter(next => samples.model_are_safe(drive, chosen + [next]))
       .map(next => total - model_total(model_with(drive, chosen + [next]), prices, wants))
 

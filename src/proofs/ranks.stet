@@ -1,26 +1,16 @@
-// Why the shortcuts that a ranking permits are safe together.
+// Why the shortcuts that a ranking permits are safe, and make no loop together.
 part of ranks
 
-spec fn leads_no_higher(drive: Drive, ranks: [Size], id: Int) -> Bool {
+spec fn leads_no_higher(drive: Drive, ranks: [Int], id: Int) -> Bool {
   0 <= id < min(drive.places.size, ranks.size)
     and every way in drive.places[id].ways { way.to >= ranks.size or ranks[way.to] <= ranks[id] }
 }
 
-pub proof fn permitted_are_safe(drive: Drive, ranking: Ranking, shortcuts: [Shortcut]) {
+pub proof fn permitted_make_no_loop(drive: Drive, ranking: Ranking, shortcuts: [Shortcut]) {
   require is_ranked(drive, ranking), every shortcut in shortcuts { ranking.permits(shortcut) }
-  claim safety.are_safe_together(drive, shortcuts)
+  claim loops.make_no_loop(drive, shortcuts)
 
-  prove every changed: Drive {
-    if safety.has_no_other_ways(changed, drive, shortcuts) {
-      every shortcut in shortcuts { safety.does_no_harm(changed, shortcut) }
-    }
-  } by {
-    // Each new way leads to a lower rank, so the ranking holds with all of them in place.
-    prove is_ranked(changed, ranking)
-    prove every shortcut in shortcuts { safety.does_no_harm(changed, shortcut) } by {
-      permitted_is_safe(changed, ranking, shortcut)
-    }
-  }
+  loops.shown_by(drive, shortcuts, loops.Heights { of: ranking.ranks })
 }
 
 pub proof fn permitted_is_safe(drive: Drive, ranking: Ranking, shortcut: Shortcut) {
