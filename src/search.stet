@@ -1,6 +1,6 @@
 // Chooses shortcuts, one at a time. Each is the one that saves the most, given those before it.
 // Then each is reconsidered, since later ones may have taken over its work.
-part prospects
+part prospects, rounds
 
 import ./candidates { Candidates }
 import ./drives { Drive, Place, PlaceId, Shortcut }
@@ -21,8 +21,7 @@ type Search {
 
 type Offer { shortcut: Shortcut, saving: i128 }
 
-// A folder that could hold a shortcut to any of `targets`. None would save more than `bound`.
-type Host { folder: PlaceId, targets: List<PlaceId> = [], bound: i128 = 0 }
+fn saving_of(offer: Offer?) -> i128 { offer?.saving else 0 }
 
 pub fn choose(drive: Drive, prices: Prices, wants: [Want], limit: Size) -> List<Shortcut> {
   claim result.size <= limit
@@ -55,12 +54,6 @@ pub fn choose(drive: Drive, prices: Prices, wants: [Want], limit: Size) -> List<
   proof loops.fewer_make_no_loop(drive, unordered, ordered)
   proof loops.no_loop_means_safe(drive, ordered)
   ordered
-}
-
-spec fn Search.allows_all_of(self, host: Host) -> Bool {
-  every target in host.targets {
-    @candidates.shortcuts.has(Shortcut { folder: host.folder, target })
-  }
 }
 
 // Returns a better list, if there's one that drops the shortcut at `position` or replaces it.
@@ -131,63 +124,14 @@ fn Search.best_after(self, chosen: [Shortcut]) -> Offer? {
     @candidates.go_together(chosen + [offer.shortcut])
   }
 
-  var drive = @drive_with(chosen)
-  now = routes.explore(drive, @prices)
-  total = @total(now)
-
-  var prospects = Prospects(self, drive, now)
-  var bounds = Map<(PlaceId, Group), i128>(), hosts = Map<PlaceId, Host>()
-  for Shortcut { folder, target } in @candidates.shortcuts {
-    invariant every id, host in hosts { host.folder == id and @allows_all_of(host) }
-
-    arrival = @cost_through(drive, now, folder)
-    if arrival >= prospects.horizons[target] { continue }
-    group = prospects.group_of(self, drive, target)
-    files = prospects.files[group]
-    bound = bounds.get_or_insert_by((folder, group), () => gain(files, now, arrival))
-    if bound == 0 { continue }
-    edit host = hosts.get_or_insert(folder, Host { folder })
-    host.targets.push(target)
-    host.bound = max(host.bound, bound)
-  }
-
-  var best: Offer? = none
-  for host in hosts.values().sorted_by(host => -host.bound) {
-    if host.bound <= (best?.saving else 0) { break }
-    drive.places[host.folder].shown_names += 1
-    cluttered = routes.explore(drive, @prices)
-    drive.places[host.folder].shown_names -= 1
-
-    clutter = @total(cluttered) - total
-    arrival = @cost_through(drive, now, host.folder)
-    leads_back = @candidates.looping_targets(host.folder, chosen)
-    var tried = Set<Group>()
-    for target in host.targets {
-      if leads_back.has(target) { continue }
-
-      // The rest of a group would save just what its first does.
-      group = prospects.group_of(self, drive, target)
-      if not tried.add(group) { continue }
-      saving = gain(prospects.files[group], cluttered, arrival) - clutter
-      if saving > (best?.saving else 0) {
-        best = Offer { shortcut: Shortcut { folder: host.folder, target }, saving }
-      }
-    }
+  var round = Round(self, chosen), best: Offer? = none
+  for host in round.find_hosts(self) {
+    if host.bound <= saving_of(best) { break }
+    offer = round.price_host(self, host, barred: @candidates.looping_targets(host.folder, chosen))
+    if saving_of(offer) > saving_of(best) { best = offer }
   }
 
   best
-}
-
-// The cost of getting to the target of a new shortcut in `folder`.
-fn Search.cost_through(self, drive: Drive, now: Arrivals, folder: PlaceId) -> Int {
-  cost_of(now, folder) + @prices.of_visit(drive.places[folder]) + @prices.name
-}
-
-// What people gain over `otherwise` if they can get to the files' starting place for `arrival`.
-fn gain(files: [Onward], otherwise: Arrivals, arrival: Int) -> i128 {
-  files.sum(
-    each => i128(max(cost_of(otherwise, each.file) - arrival - each.cost, 0)) * each.frequency
-  )
 }
 
 fn Search.drive_with(self, shortcuts: [Shortcut]) -> Drive {
