@@ -24,18 +24,6 @@ type Prospects {
   by_joins: Map<List<Join>, Group> = Map(),
 }
 
-// Says of each place whether today's route to a wanted file opens it or ends at it.
-fn on_routes(drive: Drive, prices: Prices, wants: [Want]) -> List<Bool> {
-  arrivals = routes.explore(drive, prices)
-  var is_on_route = List.filled(drive.places.size, false)
-  for want in wants {
-    is_on_route[want.place] = true
-    for step in routes.steps_to(arrivals, want.place) { is_on_route[step.folder] = true }
-  }
-
-  is_on_route
-}
-
 // Works back from the wanted files, whose horizons are what they cost now.
 fn Prospects.new(search: Search, drive: Drive, now: Arrivals) -> Prospects {
   var horizons = List.filled(drive.places.size, 0), waiting = Heap<(Int, PlaceId)>()

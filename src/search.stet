@@ -10,9 +10,7 @@ import ./safety
 import ./surveys { Want }
 
 type Search {
-  // Only the ways that lead to a wanted file or a well-known folder, which on a large drive are
-  // few.
-  drive: Drive,
+  drive: Drive,  // stripped, so that it's only good for pricing
   prices: Prices,
   frequencies: Map<PlaceId, Int>,
   is_on_route: List<Bool>,  // whether each place is on today's route to a wanted file
@@ -93,6 +91,22 @@ fn Search.in_saving_order(self, take waiting: List<Shortcut>) -> List<Shortcut> 
 fn Search.new(drive: Drive, prices: Prices, wants: [Want]) -> Search {
   claim result.candidates.drive == drive
 
+  var frequencies = Map<PlaceId, Int>()
+  for want in wants { frequencies.get_or_insert(want.place, 0) += want.frequency }
+  Search {
+    drive: stripped(drive, wants),
+    prices,
+    frequencies,
+    is_on_route: on_routes(drive, prices, wants),
+    candidates: Candidates(drive, prices, wants),
+  }
+}
+
+// The search copies and explores the drive for each set of shortcuts that it tries, so this keeps
+// just what prices depend on. It drops the paths and the lists of names, and every way that doesn't
+// lead to a wanted file or a well-known folder, which on a large drive is most of them. Each place
+// keeps its id.
+fn stripped(drive: Drive, wants: [Want]) -> Drive {
   is_useful = candidates.leads_to_any(drive, wants.map(want => want.place) + drive.well_known)
   places = drive.places.map(place => Place {
     kind: place.kind,
@@ -101,15 +115,19 @@ fn Search.new(drive: Drive, prices: Prices, wants: [Want]) -> Search {
     ways: place.ways.filter(way => is_useful[way.to]),
   })
 
-  var frequencies = Map<PlaceId, Int>()
-  for want in wants { frequencies.get_or_insert(want.place, 0) += want.frequency }
-  Search {
-    drive: Drive { places, starts: drive.starts },
-    prices,
-    frequencies,
-    is_on_route: on_routes(drive, prices, wants),
-    candidates: Candidates(drive, prices, wants),
+  Drive { places, starts: drive.starts }
+}
+
+// Says of each place whether today's route to a wanted file opens it or ends at it.
+fn on_routes(drive: Drive, prices: Prices, wants: [Want]) -> List<Bool> {
+  arrivals = routes.explore(drive, prices)
+  var is_on_route = List.filled(drive.places.size, false)
+  for want in wants {
+    is_on_route[want.place] = true
+    for step in routes.steps_to(arrivals, want.place) { is_on_route[step.folder] = true }
   }
+
+  is_on_route
 }
 
 // Returns the shortcut that lowers the total the most once `chosen` are there, if any lowers it.
@@ -134,9 +152,11 @@ fn Search.best_after(self, chosen: [Shortcut]) -> Offer? {
   best
 }
 
+// The shortcuts have no names yet. A name depends on which others are chosen, and costs the same to
+// scan whatever it is, so plans.stet gives them at the end.
 fn Search.drive_with(self, shortcuts: [Shortcut]) -> Drive {
   var drive = @drive
-  for shortcut in shortcuts { drive.add_shortcut(shortcut, "") }
+  for shortcut in shortcuts { drive.add_shortcut(shortcut, name: "") }
   drive
 }
 
