@@ -50,15 +50,7 @@ pub fn Candidates.looping_targets(self, folder: PlaceId, chosen: [Shortcut]) -> 
     }
   }
 
-  if not @can_loop {
-    prove every next in @shortcuts {
-      if @go_together(chosen) { @go_together(chosen + [next]) }
-    } by {
-      loops.fewer_make_no_loop(@drive, @shortcuts, chosen + [next])
-    }
-
-    return Set()
-  }
+  if not @can_loop { return Set() }
 
   leads_back = @sources.leading_to(folder, chosen)
   prove every next in @shortcuts {

@@ -83,18 +83,6 @@ pub fn plan(
     invariant stages[0] == drive and stages[done] == changed
     invariant have_free_names(drive, proposals) and holds_names(changed, drive, proposals)
     invariant after == survey(changed, prices, wants)
-    invariant every i, proposal in proposals {
-      drives.adds_only(stages[i], stages[i + 1], proposal.shortcut, proposal.name)
-    }
-
-    invariant every i, proposal in proposals {
-      is_credited(
-        proposal,
-        wants,
-        survey(stages[i], prices, wants),
-        survey(stages[i + 1], prices, wants),
-      )
-    }
 
     name = naming.name_for(changed, shortcut, path_names[done], broken_targets, shows_hidden)
     changed.add_shortcut(shortcut, name)

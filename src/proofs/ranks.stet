@@ -10,6 +10,7 @@ pub proof fn permitted_make_no_loop(drive: Drive, ranking: Ranking, shortcuts: [
   require is_ranked(drive, ranking), every shortcut in shortcuts { ranking.permits(shortcut) }
   claim loops.make_no_loop(drive, shortcuts)
 
+  // The ranks themselves are the heights.
   loops.shown_by(drive, shortcuts, loops.Heights { of: ranking.ranks })
 }
 
