@@ -1,26 +1,38 @@
 # shortcuts
 
-Measures the effort of browsing to a team's important files on a Linux drive, and proposes the few
-symbolic links that would save the most. It only reads the drive.
+This program is for whoever looks after a team's shared drive on Linux, where staff click through
+many crowded folders to reach the same files every day. You give it the drive, and a list of those
+files with how often each is needed. It measures the effort of browsing to them, and proposes the few
+shortcuts that would save the most. A shortcut is a symbolic link. The program only reads the drive,
+and it can write a script that makes the shortcuts for you.
 
-## Running it
+## From a survey to real shortcuts
 
-`stet build` writes the program to tmp/main. Copy that to a folder on your PATH, as `shortcuts`.
+Build the program in this folder, and put it on your PATH as `shortcuts`. These lines do that for the
+current shell, and then move to an empty folder for the example.
 
-    shortcuts [options] DRIVE WANTED
+    stet build
+    mkdir -p tmp/bin && cp tmp/main tmp/bin/shortcuts
+    PATH="$PWD/tmp/bin:$PATH"
+    cd "$(mktemp -d)"
 
-WANTED is a CSV file, or `-` for standard input, with the columns `file` and `frequency`. A file is
-named from the top of DRIVE, or by its absolute path. A frequency is a whole number of uses, in any
-period that's the same for all. **Run it as one of the staff, and not as root,** since what counts as
-readable is what the person running it can read.
+**1. List the wanted files.** This example makes a small drive, and a list that says that one of its
+files is needed 40 times as often as the other.
 
     mkdir -p drive/Finance/2027/Budget drive/HR
     touch drive/Finance/2027/Budget/plan.ods drive/HR/leave.ods
     ln -s 2019/rates.ods drive/Finance/rates
     printf 'file,frequency\nFinance/2027/Budget/plan.ods,40\nHR/leave.ods,1\n' > wanted.csv
+
+**2. Survey the drive.** On a real drive, **run the survey as one of the staff, and not as root,** since
+what counts as readable is what the person running it can read.
+
     shortcuts drive wanted.csv
 
-After two lines on what was surveyed, that prints:
+That prints this report. Clutter is the effort that a shortcut adds, as one more name to scan.
+
+    Surveyed 5 folders and 1 link in drive
+    Opening a folder costs 10, and scanning a name costs 1.
 
     Proposed shortcuts
       1. Shortcut to plan.ods
@@ -48,6 +60,24 @@ After two lines on what was surveyed, that prints:
     Broken links
       Finance/rates -> 2019/rates.ods, which is missing
 
+**3. Make the shortcuts.** Run the same command with `--script`, read the script, and have someone who
+may change the drive run it.
+
+    shortcuts drive wanted.csv --script > make-shortcuts.sh
+    sh make-shortcuts.sh
+
+The drive's top folder now holds "Shortcut to plan.ods". The script checks all of its shortcuts first.
+If any folder or target is gone, it names each on standard error, makes no links and exits with 1. It
+never replaces anything.
+
+## The command and its options
+
+    shortcuts [options] DRIVE WANTED
+
+WANTED is a CSV file, or `-` for standard input, with the columns `file` and `frequency`. A file is
+named from the top of DRIVE, or by its absolute path. A frequency is a whole number of uses, in any
+period that's the same for all.
+
 | Option | Default | |
 |-|-|-|
 | `-n N`, `--limit N` | 5 | The most shortcuts to propose |
@@ -59,6 +89,11 @@ After two lines on what was surveyed, that prints:
 | `--hidden` | | People see the names that start with a dot |
 | `--script` | | Print a shell script that makes the shortcuts, in place of the report |
 
+The survey's exit code is 0 if every wanted file was priced, 1 if the report had to leave some out, 2 if the
+options, the list or the drive can't be used, and 3 if output was lost. A closed pipe ends it with 141.
+
+### The folder options
+
 `--start`, `--in` and `--not-in` may be repeated, in any order. FOLDER is named from the top of DRIVE,
 where `.` is the top, or by its absolute path. It may go through links, and means the real folder.
 
@@ -68,17 +103,6 @@ A folder obeys the nearest `--in` or `--not-in` at or above it on its real path.
 allowed only when no `--in` was given. Neither limits where routes go or where shortcuts lead. A FOLDER
 is refused if it's missing, isn't a folder, is outside the drive or is given to both, and by `--start`
 and `--in` if the survey couldn't list it. The report names each one under its line of prices.
-
-To make the shortcuts, read the script, and have someone who may change the drive run it:
-
-    shortcuts drive wanted.csv --script > make-shortcuts.sh
-    sh make-shortcuts.sh
-
-The script checks all of its shortcuts first. If any folder or target is gone, it names each on
-standard error, makes no links and exits with 1. It never replaces anything.
-
-The survey's exit code is 0 if every wanted file was priced, 1 if the report had to leave some out, 2 if the
-options, the list or the drive can't be used, and 3 if output was lost. A closed pipe ends it with 141.
 
 ## How it chooses
 
@@ -114,6 +138,15 @@ folder, they take about 10 seconds and 450 MB.
   script checks only that each folder and target is still there when it starts.
 - **A shortcut leads to its target's real path.** So it won't follow a link such as Budget/Current to a
   new year, even if the list names the file by that link.
+- **The script takes its own survey.** So it may differ from the report if the drive changed between
+  them.
+- **A script that stopped partway can't simply be run again.** It would stop at the first shortcut that
+  it has already made. Delete the `ln` lines that have been carried out, and then run it.
+- **A very long list with even frequencies is slow.** A list of 192,000 files took over two minutes.
+- **A link to the drive's parent can get the drive itself listed as not surveyed.** That can happen when
+  the list names a file by way of that link.
+- **A long name that isn't UTF-8 may lose its start** in "Shortcut to NAME", though it would fit. The
+  shortcut still works.
 
 ## What's proved, and what isn't
 
@@ -121,7 +154,7 @@ The proofs are about the drive as the scan found it, and the figures before they
 don't cover a folder that wasn't surveyed, or a drive that changes during the survey or before the
 script is run. Nor do they show that every run finishes.
 
-Proved:
+The compiler proves these rules for every such drive:
 - Each route can be followed from the top or a start to its file, by names that aren't hidden, and no
   such route is cheaper.
 - A route's cost is the price of the folders that it opens and the names that they show. Each total is
@@ -140,25 +173,25 @@ Proved:
   scan found there. No shortcut's name starts with a dot, unless `--hidden` is given.
 - The program changes no file, and starts no other program.
 
-Only tested:
-- That the shortcuts are worth having, since a search that chose none would pass the proofs. Every
-  safe one along today's routes or in a folder that `--in` names is considered, each choice is the best
-  at its turn that's safe with the others, and no one shortcut could be spared or safely swapped for a
-  better one. These are compared with a slow model on generated drives.
-- Finding the folders that the options name, and working out which folders `--in` and `--not-in` rule
-  out. The proofs take the starts, and the folders that are ruled out, from the scan.
-- The scan itself: resolving links, noticing broken ones, telling places apart, finding what's
-  readable, and ruling out folders that are outside the drive, mounted twice or too deep for a
-  shortcut. Second disks, bind mounts and disks that ignore case are only simulated.
-- That the file at a route's end is the one that was listed, and not a hard link or a neighbor, and that
-  a shortcut's target is a path that the survey found. Generated drives are surveyed with hard links, and
-  with files saved or moved partway.
-- That a shortcut to a file leads to one that can be read.
-- Reading the options and the list, and writing the report and the script. That includes that the
-  script makes each link with the name, folder and target that the report gives, and none if a folder
-  or a target is gone.
-- Which name each shortcut gets, that it fits the disk, and that it brings no broken link back to
-  life. The proofs rely on that, since they take a new link to change nothing else.
+The rest is only tested:
+- A search that chose no shortcuts would pass the proofs, so it's the tests that show that the shortcuts
+  are worth having. Every safe one along today's routes or in a folder that `--in` names is considered,
+  each choice is the best at its turn that's safe with the others, and no one shortcut could be spared
+  or safely swapped for a better one. These are compared with a slow model on generated drives.
+- The program finds the folders that the options name, and works out which folders `--in` and `--not-in`
+  rule out. The proofs take the starts, and the folders that are ruled out, from the scan.
+- The scan resolves links, notices broken ones, tells places apart and finds what's readable. It rules
+  out folders that are outside the drive, mounted twice or too deep for a shortcut. Second disks, bind
+  mounts and disks that ignore case are only simulated, and file servers haven't been tried.
+- The file at a route's end is the one that was listed, and not a hard link or a neighbor. A shortcut's
+  target is a path that the survey found. Generated drives are surveyed with hard links, and with files
+  saved or moved partway.
+- A shortcut to a file leads to one that can be read.
+- The options and the list are read correctly, and the report prints the figures that were worked out.
+  The script makes each link with the name, folder and target that the report gives, and makes none if
+  a folder or a target is gone.
+- Each shortcut gets the name that's described above, which fits the disk and brings no broken link back
+  to life. The proofs rely on that, since they take a new link to change nothing else.
 
 test/apply.py surveys 500 random real drives, with symbolic links, hard links, hidden names and
 folders that were moved out, at various prices. On 160 it draws folder options too, in any spelling
